@@ -1,0 +1,17 @@
+# Notes
+
+## Open questions
+- What should become of later generations when you go back and then breed again? They're replaced,
+  as in an editor's undo. Until you breed, you can still step forward to them.
+- What if the favorites are too alike to give nine different children, as a single favorite is?
+  "No two alike" wins over the mutation setting, so some children get a surprise even at the tamest.
+
+## Rules that must always hold
+1. Every child takes after the faces I chose: at least half of its eight features are one
+   favorite's, and no more than three are surprises.
+2. Every favorite contributes. It has a child that takes after it, and if it has features that no
+   other favorite has, that child gets one of them.
+3. No two faces in a litter look exactly alike.
+4. A face's features stay on its head, and none overwrites another.
+5. Going back shows me the very same nine faces.
+6. A saved portrait is the face I asked for, and never replaces a file that I already have.
