@@ -1,0 +1,78 @@
+// Puts a face's drawings together. Each feature has a row of its own, and a row is only ever joined
+// from left to right, so there's no way to draw one thing over another.
+import ./art { Beside, Cap, Head, Pair }
+import ./face { Face }
+
+// Every line of a portrait is this wide.
+pub const columns = 23
+
+// How many columns the inside of a head has on each side of the middle one.
+type Reach = Int where 4 <= it <= 8
+
+type Level = brows | eyes | nose | whiskers | mouth
+
+pub fn lines(face: Face) -> List<Text> {
+  head = art.heads[face.style(:head)]
+  hair = art.hair[face.style(:hair)]
+  brows = pair(art.brows[face.style(:brows)], eye_gap(face, head))
+  eyes = pair(art.eyes[face.style(:eyes)], eye_gap(face, head))
+  [
+    cap(hair.crown, reach(face, head, :brows)),
+    row(face, head, :brows, brows, hair.lock),
+    row(face, head, :eyes, eyes, art.ears[face.style(:ears)]),
+    row(face, head, :nose, art.noses[face.style(:nose)], hair.tress),
+    row(face, head, :whiskers, art.whiskers[face.style(:whiskers)], hair.tress),
+    row(face, head, :mouth, art.mouths[face.style(:mouth)], ""),
+    cap(head.chin, reach(face, head, :mouth)),
+  ]
+}
+
+fn reach(face: Face, head: Head, level: Level) -> Reach { 4 + face.width + head.flares[Int(level)] }
+
+// Wide-set eyes move in on a head that has no room for them, and the brows stay above them.
+fn eye_gap(face: Face, head: Head) -> Size {
+  room = min(reach(face, head, :brows), reach(face, head, :eyes)) - 4
+  1 + 2 * min(face.eye_spacing, room)
+}
+
+fn pair(drawing: Pair, gap: Size) -> Text {
+  drawing.left + drawing.link.repeat(gap) + drawing.right
+}
+
+// One line across the head, with `feature` between its two sides.
+fn row(face: Face, head: Head, level: Level, feature: Str, beside: Beside) -> Text {
+  edge = beside + head.sides[Int(level)..Int(level) + 1]
+  inside = centered(feature, 2 * reach(face, head, level) + 1)
+  centered(edge + inside + mirrored(edge), columns)
+}
+
+fn cap(drawing: Cap, to: Reach) -> Text {
+  left = drawing[..2] + drawing[2..3].repeat(to - 4)
+  right = drawing[8..9].repeat(to - 4) + drawing[9..]
+  centered(left + drawing[2..9] + right, columns)
+}
+
+fn centered(text: Str, width: Size) -> Text {
+  require text.size <= width
+
+  spare = width - text.size
+  " ".repeat(spare / 2) + text + " ".repeat(spare - spare / 2)
+}
+
+fn mirrored(text: Str) -> Text {
+  var result = ""
+  for char in text.char_list().reversed() { result.push_char(mirror_image(char)) }
+  result
+}
+
+table mirror_image(char: Char) -> Char {
+  '('  => ')'
+  ')'  => '('
+  '['  => ']'
+  '{'  => '}'
+  '<'  => '>'
+  '>'  => '<'
+  '/'  => '\\'
+  '\\' => '/'
+  else => char
+}

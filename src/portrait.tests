@@ -1,0 +1,102 @@
+import ./face { Style, style_count }
+
+test "a mild clerk" {
+  clerk = Face { styles: [0, 3, 0, 1, 0, 1, 0, 0], width: 0, eye_spacing: 0 }
+  expect lines(clerk) == [
+    `      ////\\\\\\\      `,
+    `      /  _   _  \      `,
+    `    (|  (.)-(.)  |)    `,
+    `     |     >     |     `,
+    `     |           |     `,
+    `      \   ---   /      `,
+    `       '-------'       `,
+  ]
+}
+
+test "a furious walrus" {
+  walrus = Face { styles: [4, 2, 11, 11, 5, 9, 11, 11], width: 2, eye_spacing: 1 }
+  expect lines(walrus) == [
+    `     .---"""""---.     `,
+    `  {{/  \\\   ///  \}}  `,
+    ` ((|   <@\   /@>   |)) `,
+    `  (      (___)      )  `,
+    `  (    ///|||\\\    )  `,
+    `   \    \/---\/    /   `,
+    `   '-----(___)-----'   `,
+  ]
+}
+
+fn only_style(matches: fn(Style) -> Bool) -> Style {
+  var found = List<Style>()
+  for style in 0..style_count {
+    if matches(style) { found.push(style) }
+  }
+
+  [style] = found else panic("{found.size} styles look like that")
+  style
+}
+
+// Shrinks each run of one character to just one, which undoes any stretching.
+fn outline(text: Str) -> List<Char> {
+  var chars = text.trim().char_list()
+  chars.dedup()
+  chars
+}
+
+fn shows_pair(inside: Str, drawing: Pair) -> Bool {
+  [1, 3, 5].any(gap => inside == "{drawing.left}{drawing.link.repeat(gap)}{drawing.right}".trim())
+}
+
+// Works out a face's styles from its picture alone. It panics unless both sides of the head are
+// unbroken, and each feature is there in full between them.
+fn read_styles(picture: [Text]) -> [Style; 8] {
+  head_style = only_style(style => outline(art.heads[style].chin) == outline(picture[6]))
+  head = art.heads[head_style]
+  width = (picture[6].trim().size - head.chin.trim().size) / 2 - head.flares[4]
+  var insides = List<Str>(), outsides = List<Str>()
+  for level, line in picture[1..6] {
+    left = 6 - width - head.flares[level]
+    right = line.size - 1 - left
+    side = Char(head.sides[level])
+    if Char(line[left]) != side or Char(line[right]) != mirror_image(side) {
+      panic("broken: {line}")
+    }
+
+    if line[right + 1..] != mirrored(line[..left]) { panic("lopsided: {line}") }
+    insides.push(line[left + 1..right].trim())
+    outsides.push(line[..left].trim_start())
+  }
+
+  hair = only_style(style => outline(art.hair[style].crown) == outline(picture[0]))
+  if outsides[0] != art.hair[hair].lock or outsides[2] != art.hair[hair].tress {
+    panic("stray hair")
+  }
+
+  [
+    head_style,
+    hair,
+    only_style(style => shows_pair(insides[0], art.brows[style])),
+    only_style(style => shows_pair(insides[1], art.eyes[style])),
+    only_style(style => art.ears[style] == outsides[1]),
+    only_style(style => art.noses[style].trim() == insides[2]),
+    only_style(style => art.whiskers[style].trim() == insides[3]),
+    only_style(style => art.mouths[style].trim() == insides[4]),
+  ]
+}
+
+// Since the styles can be read back, faces whose styles differ can't look alike.
+fn check_portrait(face: Face) {
+  picture = lines(face)
+  expect read_styles(picture) == face.styles
+  expect picture.all(line => line.size == columns)
+  expect picture.all(
+    line => line.bytes.all(b => 32 <= b < 127 and not b.is_letter() and not b.is_digit())
+  )
+}
+
+test "every drawing is whole and in its place on every head" {
+  face = Face { styles: [each(0..style_count); 8], width: each(0..3), eye_spacing: each(0..3) }
+  for head in 0..style_count { check_portrait(face.with_style(:head, head)) }
+}
+
+test "any mix of features can be read back from its picture" (face: Face) { check_portrait(face) }
