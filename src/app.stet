@@ -1,8 +1,17 @@
-// The program's state. This module knows nothing about the screen.
-import ./face { Face }
+// The program's state, and what the user can do to it. This module knows nothing about the screen.
+import random { Rng }
+import ./litter { Litter, Slot, litter_size }
 
-pub data App { face: Face }
+pub data Generation { litter: Litter, is_favorite: [Bool; litter_size] = [false; litter_size] }
 
-pub fn App.new() -> App {
-  App { face: Face { styles: [0; 8], width: 0, eye_spacing: 0 } }
+pub type App { pub readonly current: Generation, rng: Rng }
+
+pub fn App.new(seed: u64) -> App {
+  var rng = random.new(seed)
+  first = Generation { litter: litter.strangers(edit rng) }
+  App { current: first, rng }
+}
+
+pub fn App.toggle_favorite(edit self, slot: Slot) {
+  @current.is_favorite[slot] = not @current.is_favorite[slot]
 }

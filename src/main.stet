@@ -10,7 +10,11 @@ import ./app { App }
 import ./view
 
 // Breeds cartoon faces that are drawn in punctuation.
-data Options is cli.Cli {}
+data Options {
+  seed: u64?,  // the same seed and keys give the same faces
+}
+
+Options is cli.Cli { seed as "--seed N" }
 
 // How long the program has to finish after a signal such as SIGTERM.
 const time_to_stop = 5s
@@ -18,9 +22,12 @@ const time_to_stop = 5s
 // Takes over the terminal, runs the view until it ends, and then puts the terminal back.
 fn run_on_screen(edit app: App) -> ui.Ending {
   (ending, received) = terminal.full_screen(time_to_stop, screen => with ScreenIo = screen.io() {
-    ui.run(edit app, (edit draft, edit provider) => with ui.View = edit provider {
-      view.show(edit draft)
-    })
+    // With the mouse left to the terminal, a face can be selected and copied.
+    ui.run(
+      edit app,
+      ui.Options { uses_mouse: false },
+      (edit draft, edit provider) => with ui.View = edit provider { view.show(edit draft) },
+    )
   })
 
   // If a signal stopped the program, it exits by that signal once main has returned.
@@ -29,8 +36,8 @@ fn run_on_screen(edit app: App) -> ui.Ending {
 }
 
 fn main() -> u8 {
-  _ = cli.read<Options>("faces") catch e { return cli.report(e) }
-  var app = App.new()
+  options = cli.read<Options>("faces") catch e { return cli.report(e) }
+  var app = App.new(options.seed else Random.bytes(8).load_le64(0))
   ending = run_on_screen(edit app) catch e {
     return io.report(1, "faces: can't use the terminal: {e}")
   }

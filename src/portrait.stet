@@ -5,6 +5,7 @@ import ./face { Face }
 
 // Every line of a portrait is this wide.
 pub const columns = 23
+pub const rows = 7
 
 // How many columns the inside of a head has on each side of the middle one.
 type Reach = Int where 4 <= it <= 8

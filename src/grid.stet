@@ -1,0 +1,77 @@
+// Paints a generation as three rows of three faces, spread over all the room there is.
+import extra/tui { Frame, Style }
+import ./app { Generation }
+import ./face { Face, style_count }
+import ./litter { Slot, litter_size }
+import ./portrait
+
+// Each cell needs a column on either side of its portrait for a favorite's bars.
+pub const min_columns = 3 * (portrait.columns + 2) + 2
+pub const min_rows = 3 * portrait.rows
+
+// A face's color goes with its hair, which makes families easy to spot. These are midtones, so that
+// they show on both dark and light terminals.
+const hair_colors: [u8; style_count] = [173, 71, 109, 137, 68, 172, 169, 134, 37, 142, 202, 167]
+
+const rule_style = Style { dim: true }
+const favorite_style = Style { color: :yellow, bold: true }
+
+// The columns or the rows that a cell covers.
+data Span { start: Int, size: Int }
+
+// Cuts `total` in three, with `gap` between the parts.
+fn third(total: Int, gap: Int, index: Int) -> Span {
+  start = index * (total + gap) / 3
+  Span { start, size: (index + 1) * (total + gap) / 3 - gap - start }
+}
+
+pub fn paint(edit frame: Frame, generation: Generation) {
+  // The lines between the rows are given up before any of a face is.
+  row_gap = if frame.rows >= min_rows + 2 { 1 } else { 0 }
+  paint_rules(edit frame, row_gap)
+  for slot in 0..litter_size {
+    across = third(frame.columns, 1, slot % 3)
+    down = third(frame.rows, row_gap, slot / 3)
+    is_favorite = generation.is_favorite[slot]
+    paint_face(edit frame, across, down, generation.litter.faces[slot], is_favorite)
+    paint_marks(edit frame, across, down, slot, is_favorite)
+  }
+}
+
+fn paint_rules(edit frame: Frame, row_gap: Int) {
+  columns = [1, 2].map(index => third(frame.columns, 1, index).start - 1)
+  for column in columns {
+    for row in 0..frame.rows { frame.put(column, row, "│", rule_style) }
+  }
+
+  if row_gap == 0 { return }
+  for index in [1, 2] {
+    row = third(frame.rows, row_gap, index).start - 1
+    frame.put(0, row, "─".repeat(frame.columns), rule_style)
+    for column in columns { frame.put(column, row, "┼", rule_style) }
+  }
+}
+
+fn paint_face(edit frame: Frame, across: Span, down: Span, face: Face, is_favorite: Bool) {
+  lines = portrait.lines(face)
+  left = across.start + (across.size - portrait.columns) / 2
+  top = down.start + (down.size - lines.size) / 2
+  style = Style { color: :numbered(hair_colors[face.style(:hair)]), bold: is_favorite }
+  for row, line in lines { frame.put(left, top + row, line, style) }
+}
+
+// A favorite has a star and bars, so that it stands out without color too.
+fn paint_marks(edit frame: Frame, across: Span, down: Span, slot: Slot, is_favorite: Bool) {
+  if not is_favorite {
+    return frame.put(across.start, down.start, " {slot + 1} ", Style {})
+  }
+
+  end = across.start + across.size
+  badge = Style { ..favorite_style, reverse: true }
+  frame.put(across.start, down.start, " {slot + 1} ", badge)
+  frame.put(end - 3, down.start, " ★ ", badge)
+  for row in down.start + 1..down.start + down.size {
+    frame.put(across.start, row, "▌", favorite_style)
+    frame.put(end - 1, row, "▐", favorite_style)
+  }
+}

@@ -1,0 +1,42 @@
+// Nine faces that are shown together.
+import random { Rng }
+import ./face { Face, Style }
+
+pub const litter_size = 9
+
+// A place in a litter. The user's keys count from 1, and this from 0.
+pub type Slot = Int where 0 <= it < litter_size
+
+pub type Litter { pub readonly faces: List<Face> }
+  claim @faces.size == litter_size
+  // Any two differ in the style of a feature, and not just in a measurement that's easy to miss.
+  claim @faces.all_distinct(face => face.styles)
+
+// Strangers have only the nine mildest styles, so the rest are left for mutation to find.
+fn shuffled_mild_styles(edit rng: Rng) -> [Style; litter_size] {
+  var styles: [Style; litter_size] = [0, 1, 2, 3, 4, 5, 6, 7, 8]
+  rng.shuffle(edit styles)
+  styles
+}
+
+// Returns a first generation, in which no two faces have a feature in common.
+pub fn strangers(edit rng: Rng) -> Litter {
+  heads = shuffled_mild_styles(edit rng)
+  hair = shuffled_mild_styles(edit rng)
+  brows = shuffled_mild_styles(edit rng)
+  eyes = shuffled_mild_styles(edit rng)
+  ears = shuffled_mild_styles(edit rng)
+  noses = shuffled_mild_styles(edit rng)
+  whiskers = shuffled_mild_styles(edit rng)
+  mouths = shuffled_mild_styles(edit rng)
+  var faces = List<Face>()
+  for i in 0..litter_size {
+    faces.push(Face {
+      styles: [heads[i], hair[i], brows[i], eyes[i], ears[i], noses[i], whiskers[i], mouths[i]],
+      width: rng.below(3),
+      eye_spacing: rng.below(3),
+    })
+  }
+
+  Litter { faces }
+}
