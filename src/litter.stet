@@ -1,6 +1,7 @@
 // Nine faces that are shown together.
 import random { Rng }
 import ./face { Face, Style }
+import ./heredity { Mutation }
 
 pub const litter_size = 9
 
@@ -36,6 +37,18 @@ pub fn strangers(edit rng: Rng) -> Litter {
       width: rng.below(3),
       eye_spacing: rng.below(3),
     })
+  }
+
+  Litter { faces }
+}
+
+// Returns the next generation. The favorites take turns to be a child's lead parent.
+pub fn breed(favorites: [Face], mutation: Mutation, edit rng: Rng) -> Litter {
+  require 1 <= favorites.size <= litter_size
+
+  var faces = List<Face>()
+  for slot in 0..litter_size {
+    faces.push(heredity.child(favorites, slot % favorites.size, faces, mutation, edit rng))
   }
 
   Litter { faces }

@@ -1,5 +1,6 @@
 import random
 import ./face { Feature }
+import ./portrait
 
 test "nine strangers have no feature in common" (seed: u64) {
   var rng = random.new(seed)
@@ -7,5 +8,73 @@ test "nine strangers have no feature in common" (seed: u64) {
   expect faces.size == 9
   for feature in Feature.all {
     expect Set.of(faces.map(face => face.style(feature))).size == 9
+  }
+}
+
+fn in_common(a: Face, b: Face) -> List<Feature> {
+  Feature.all.filter(feature => a.style(feature) == b.style(feature))
+}
+
+fn surprises(child: Face, favorites: [Face]) -> Int {
+  Feature.all.count(
+    feature => favorites.all(parent => parent.style(feature) != child.style(feature))
+  )
+}
+
+// The rules of breeding, as NOTES.md words them.
+fn check_litter(children: [Face], favorites: [Face]) {
+  expect children.size == 9
+  expect Set.of(children.map(child => portrait.lines(child))).size == 9
+  for child in children {
+    expect favorites.any(parent => in_common(child, parent).size >= 4)
+    expect surprises(child, favorites) <= 3
+  }
+
+  for parent in favorites {
+    own = Feature.all.filter(feature => {
+      favorites.count(other => other.style(feature) == parent.style(feature)) == 1
+    })
+
+    expect children.any(child => {
+      shared = in_common(child, parent)
+      shared.size >= 4 and (own.is_empty() or own.any(feature => shared.has(feature)))
+    })
+  }
+}
+
+test "any favorites breed by the rules" (
+  first: Face,
+  others: List<Face>,
+  mutation: Mutation,
+  seed: u64,
+) {
+  var rng = random.new(seed)
+  favorites = [first] + others.first_items(8)
+  check_litter(breed(favorites, mutation, edit rng).faces, favorites)
+}
+
+test "identical favorites, even at the ends of the styles, have nine different children" {
+  var rng = random.new(each(0..10))
+  favorites =
+    List.filled(each(1, 2, 9), Face { styles: [each(0, 11); 8], width: 0, eye_spacing: 2 })
+  check_litter(breed(favorites, each(Mutation.all), edit rng).faces, favorites)
+}
+
+test "the rules hold through generations of inbreeding" {
+  var rng = random.new(each(0..3))
+  (count, mutation) = (each(1, 2, 3, 5, 9), each(Mutation.all))
+  var faces = strangers(edit rng).faces
+  for _ in 0..40 {
+    favorites = rng.sample(faces, count)
+    faces = breed(favorites, mutation, edit rng).faces
+    check_litter(faces, favorites)
+  }
+}
+
+test "every child of two strangers has something of each" (seed: u64, mutation: Mutation) {
+  var rng = random.new(seed)
+  parents = copy strangers(edit rng).faces[..2]
+  for child in breed(parents, mutation, edit rng).faces {
+    expect parents.all(parent => not in_common(child, parent).is_empty())
   }
 }

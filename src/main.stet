@@ -20,11 +20,11 @@ Options is cli.Cli { seed as "--seed N" }
 const time_to_stop = 5s
 
 // Takes over the terminal, runs the view until it ends, and then puts the terminal back.
-fn run_on_screen(edit app: App) -> ui.Ending {
+fn run_on_screen(edit state: view.State) -> ui.Ending {
   (ending, received) = terminal.full_screen(time_to_stop, screen => with ScreenIo = screen.io() {
     // With the mouse left to the terminal, a face can be selected and copied.
     ui.run(
-      edit app,
+      edit state,
       ui.Options { uses_mouse: false },
       (edit draft, edit provider) => with ui.View = edit provider { view.show(edit draft) },
     )
@@ -37,8 +37,8 @@ fn run_on_screen(edit app: App) -> ui.Ending {
 
 fn main() -> u8 {
   options = cli.read<Options>("faces") catch e { return cli.report(e) }
-  var app = App.new(options.seed else Random.bytes(8).load_le64(0))
-  ending = run_on_screen(edit app) catch e {
+  var state = view.State { app: App.new(options.seed else Random.bytes(8).load_le64(0)) }
+  ending = run_on_screen(edit state) catch e {
     return io.report(1, "faces: can't use the terminal: {e}")
   }
 

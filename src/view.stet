@@ -1,24 +1,59 @@
 // What the screen shows, and what each key does.
 import extra/term_ui as ui
+import extra/tui { Key, Style }
 import ./app { App }
 import ./grid
-import ./litter { litter_size }
+import ./litter { Slot }
+
+const notice_time = 4s
+
+pub data State {
+  app: App,
+  notice: Text = "",  // shown in place of the keys
+}
 
 // This runs again after every key or timer, so change the state only inside a handler.
-pub fn show(edit app: App) {
+pub fn show(edit state: State) {
   ui.with_size((columns, rows) => {
     if columns < grid.min_columns or rows < grid.min_rows {
       ui.text("Nine faces need a terminal of at least {grid.min_columns} by {grid.min_rows + 1}.")
     } else {
-      ui.canvas((edit frame) => grid.paint(edit frame, app.current))
+      ui.canvas((edit frame) => grid.paint(edit frame, state.app.current))
     }
   })
 
-  ui.label("1-9 pick  q quit")
+  status_line(edit state)
 
-  for slot in 0..litter_size {
-    if ui.is_pressed(:char(Char(u8('1' + slot)))) { app.toggle_favorite(slot) }
+  ui.intercept_keys(event => {
+    :key(key, :plain) = event else return false
+    state.notice.clear()
+    handle_key(edit state, key)
+    true
+  })
+}
+
+fn status_line(edit state: State) {
+  if state.notice.is_empty() { return bar("1-9 pick  space breed  q quit") }
+  bar(state.notice)
+
+  // The timer is named after the notice, so a new notice gets its full time.
+  if ui.after(state.notice, notice_time) { state.notice.clear() }
+}
+
+fn bar(text: Str) { ui.label(" {text}", style: Style { reverse: true }) }
+
+fn slot_for(key: Key) -> Slot? {
+  :char(char) = key else return none
+  Slot.of(Int(try char.to_digit(10)) - 1)
+}
+
+fn handle_key(edit state: State, key: Key) {
+  if slot_for(key) is some(slot) { return state.app.toggle_favorite(slot) }
+  match key {
+    :char(' ') | :enter => if not state.app.breed() {
+      state.notice = "Pick a favorite first, with the keys 1 to 9."
+    }
+    :char('q') => ui.quit()
+    else => {}
   }
-
-  if ui.is_pressed(:char('q')) { ui.quit() }
 }

@@ -1,17 +1,18 @@
 // A Session runs the view with no terminal.
+import ./face { Feature }
 import ./portrait
 
-type Player { app: App, session: ui.Session }
+type Player { state: State, session: ui.Session }
 
 fn Player.new(size: (Int, Int) = (80, 24), seed: u64 = 1) -> Player {
-  Player { app: App.new(seed), session: ui.Session.new(size) }
+  Player { state: State { app: App.new(seed) }, session: ui.Session.new(size) }
 }
 
 // Types the keys, and returns the text that's then on the screen.
 fn Player.press(edit self, keys: Str) -> Text {
   @session.send_keys(keys)
-  edit app = @app
-  @session.render((edit provider) => with ui.View = edit provider { show(edit app) }).text()
+  edit state = @state
+  @session.render((edit provider) => with ui.View = edit provider { show(edit state) }).text()
 }
 
 // Whether all of `picture` is on the screen, with each line directly below the one before.
@@ -38,7 +39,7 @@ fn shows(screen: Str, picture: [Text]) -> Bool {
 test "all nine faces are whole on any terminal that's large enough" {
   var player = Player(each((77, 22), (78, 23), (80, 24), (121, 31), (200, 60)), u64(each(0..4)))
   screen = player.press(each("", "123456789"))
-  for face in player.app.current.litter.faces { expect shows(screen, portrait.lines(face)) }
+  for face in player.state.app.current.litter.faces { expect shows(screen, portrait.lines(face)) }
 }
 
 test "a terminal that's too small says what's needed" {
@@ -51,6 +52,25 @@ test "a number marks a favorite, and unmarks it the second time" {
   expect player.press("").count("★") == 0
   expect player.press("195").count("★") == 3
   expect player.press("50").count("★") == 2
-  expect player.app.current.is_favorite
+  expect player.state.app.current.is_favorite
     == [true, false, false, false, false, false, false, false, true]
+}
+
+test "Space or Enter breeds the favorites, and their children start unmarked" {
+  var player = Player()
+  parent = player.state.app.current.litter.faces[6]
+  screen = player.press("7" + each(" ", "\r"))
+  expect screen.count("★") == 0
+  for child in player.state.app.current.litter.faces {
+    expect shows(screen, portrait.lines(child))
+    expect Feature.all.count(feature => child.style(feature) == parent.style(feature)) >= 5
+  }
+}
+
+test "breeding with no favorite only says what to do, until the next key or for a while" {
+  var player = Player()
+  before = player.press("")
+  expect player.press(" ").contains("Pick a favorite first")
+  if each(true, false) { _ = player.press("11") } else { player.session.advance(5s) }
+  expect player.press("") == before
 }

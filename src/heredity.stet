@@ -1,0 +1,117 @@
+// How one child comes from the favorites. It starts as a copy of one of them, its lead parent, and
+// then half of its features are taken from a second one or left to mutation.
+import random { Rng }
+import ./face { Face, Notch, Style, feature_count, style_count }
+
+// `percent` is the chance of each surprise that a child can have, and `reach` is how many styles
+// away from the inherited one it can land.
+pub table Mutation | percent: Int | reach: Int {
+  playful          | 18           | 6
+}
+
+const features_from_mate = 4
+const max_surprises = 3
+
+// If this many children in a row are twins of a sibling, the parents are too alike to go on with.
+const max_tries = 20
+
+// An index into a face's styles.
+type Gene = Int where 0 <= it < feature_count
+
+// How far past one gene another is, counting around. It never lands on the first again.
+type Offset = Int where 1 <= it < feature_count
+
+// Returns a child that takes after `favorites[lead]`, and looks like none of its siblings.
+pub fn child(
+  favorites: [Face],
+  lead: Size,
+  siblings: [Face],
+  mutation: Mutation,
+  edit rng: Rng,
+) -> Face {
+  require lead < favorites.size, siblings.size < style_count - 1
+
+  kept = trademark(favorites, lead, edit rng)
+  for _ in 0..max_tries {
+    mate = choose_mate(favorites, lead, edit rng)
+    crossed = cross(favorites[lead], favorites[mate], kept, mutation, edit rng)
+    if siblings.all(sibling => sibling.styles != crossed.styles) { return crossed }
+  }
+
+  set_apart(favorites[lead], kept, siblings, edit rng)
+}
+
+// Picks a feature that the child is sure to get from its lead parent. It's one that no other
+// favorite has, if there is one, so that the parent adds something that the rest couldn't.
+fn trademark(favorites: [Face], lead: Size, edit rng: Rng) -> Gene {
+  require lead < favorites.size
+
+  var own = List<Gene>()
+  for gene in 0..feature_count {
+    style = favorites[lead].styles[gene]
+    if favorites.count(favorite => favorite.styles[gene] == style) == 1 { own.push(gene) }
+  }
+
+  rng.choice(own) else rng.below(feature_count)
+}
+
+// A lone favorite is its own mate.
+fn choose_mate(favorites: [Face], lead: Size, edit rng: Rng) -> Size {
+  require lead < favorites.size
+
+  if favorites.size == 1 { return lead }
+  other = rng.below(favorites.size - 1)
+  if other < lead { other } else { other + 1 }
+}
+
+fn cross(lead: Face, mate: Face, kept: Gene, mutation: Mutation, edit rng: Rng) -> Face {
+  var offsets: [Offset; 7] = [1, 2, 3, 4, 5, 6, 7]
+  rng.shuffle(edit offsets)
+
+  var styles = lead.styles
+  for i in 0..features_from_mate {
+    gene = (kept + offsets[i]) % feature_count
+    styles[gene] = mate.styles[gene]
+    if i < max_surprises and rng.below(100) < mutation.percent {
+      styles[gene] = mutated(styles[gene], mutation.reach, edit rng)
+    }
+  }
+
+  Face {
+    styles,
+    width: blend(lead.width, mate.width, mutation, edit rng),
+    eye_spacing: blend(lead.eye_spacing, mate.eye_spacing, mutation, edit rng),
+  }
+}
+
+// Returns another style, at most `reach` away.
+fn mutated(style: Style, reach: Int, edit rng: Rng) -> Style {
+  require 1 <= reach <= style_count
+
+  other = rng.between(max(style - reach, 0), min(style + reach, style_count - 1) - 1)
+  if other < style { other } else { other + 1 }
+}
+
+// A measurement falls anywhere from one parent's to the other's, unless it mutates.
+fn blend(a: Notch, b: Notch, mutation: Mutation, edit rng: Rng) -> Notch {
+  if rng.below(100) < mutation.percent { rng.below(3) } else { rng.between(min(a, b), max(a, b)) }
+}
+
+// Changes one feature of `parent` to the nearest other style that no sibling has. There always is
+// one, since there are more styles than faces.
+fn set_apart(parent: Face, kept: Gene, siblings: [Face], edit rng: Rng) -> Face {
+  require siblings.size < style_count - 1
+
+  gene = (kept + rng.between(1, feature_count - 1)) % feature_count
+  taken = siblings.map(sibling => sibling.styles[gene]) + [parent.styles[gene]]
+  var unused = every_style.filter(style => not taken.has(style))
+  rng.shuffle(edit unused)  // This breaks a tie between a milder style and a stranger one.
+  nearest =
+    unused.min_by(style => (style - parent.styles[gene]).abs()) else panic("no style is left")
+
+  var changed = parent
+  changed.styles[gene] = nearest
+  changed
+}
+
+const every_style: List<Style> = [0, 1, 2, 3, 4, 5, 6, 7, 8, 9, 10, 11]
