@@ -1,6 +1,7 @@
 // The program's state, and what the user can do to it. This module knows nothing about the screen.
 import random { Rng }
 import ./face { Face }
+import ./heredity { Mutation }
 import ./litter { Litter, Slot, litter_size }
 
 pub data Generation { litter: Litter, is_favorite: [Bool; litter_size] = [false; litter_size] }
@@ -14,7 +15,7 @@ pub fn Generation.favorites(self) -> List<Face> {
   chosen
 }
 
-pub type App { pub readonly current: Generation, rng: Rng }
+pub type App { pub readonly current: Generation, pub mutation: Mutation = :lively, rng: Rng }
 
 pub fn App.new(seed: u64) -> App {
   var rng = random.new(seed)
@@ -30,6 +31,6 @@ pub fn App.toggle_favorite(edit self, slot: Slot) {
 pub fn App.breed(edit self) -> Bool {
   favorites = @current.favorites()
   if favorites.is_empty() { return false }
-  @current = Generation { litter: litter.breed(favorites, :playful, edit @rng) }
+  @current = Generation { litter: litter.breed(favorites, @mutation, edit @rng) }
   true
 }

@@ -6,8 +6,16 @@ import ./face { Face, Notch, Style, feature_count, style_count }
 // `percent` is the chance of each surprise that a child can have, and `reach` is how many styles
 // away from the inherited one it can land.
 pub table Mutation | percent: Int | reach: Int {
-  playful          | 18           | 6
+  tame             | 2            | 1
+  gentle           | 8            | 3
+  lively           | 18           | 6
+  wild             | 45           | 11
+  feral            | 85           | 11
 }
+
+// These two stop at the ends of the scale.
+pub fn Mutation.tamer(self) -> Mutation { Mutation.all.get(Int(self) - 1) else self }
+pub fn Mutation.wilder(self) -> Mutation { Mutation.all.get(Int(self) + 1) else self }
 
 const features_from_mate = 4
 const max_surprises = 3

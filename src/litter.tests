@@ -78,3 +78,31 @@ test "every child of two strangers has something of each" (seed: u64, mutation: 
     expect parents.all(parent => not in_common(child, parent).is_empty())
   }
 }
+
+fn surprises_in_100_litters(mutation: Mutation) -> Int {
+  var rng = random.new(1), total = 0
+  for _ in 0..100 {
+    parents = copy strangers(edit rng).faces[..2]
+    total += breed(parents, mutation, edit rng).faces.sum(child => surprises(child, parents))
+  }
+
+  total
+}
+
+test "each wilder setting has many more surprises, and the middle one has a few in a litter" {
+  totals = Mutation.all.map(mutation => surprises_in_100_litters(mutation))
+  expect 0 < totals[0] < 100 and 300 < totals[2] < 600
+  for i in 1..totals.size { expect 2 * totals[i] > 3 * totals[i - 1] }
+}
+
+test "a few wild rounds turn a mild clerk into a furious walrus" {
+  var rng = random.new(each(0..10))
+  var best = Face { styles: [0; 8], width: 0, eye_spacing: 0 }
+  for _ in 0..12 {
+    children = breed([best], :wild, edit rng).faces
+    best = children.max_by(child => child.style(:brows) + child.style(:whiskers))
+      else panic("no children")
+  }
+
+  expect best.style(:brows) >= 9 and best.style(:whiskers) >= 9
+}

@@ -33,11 +33,15 @@ pub fn show(edit state: State) {
 }
 
 fn status_line(edit state: State) {
-  if state.notice.is_empty() { return bar("1-9 pick  space breed  q quit") }
+  if state.notice.is_empty() { return bar(key_help(state.app)) }
   bar(state.notice)
 
   // The timer is named after the notice, so a new notice gets its full time.
   if ui.after(state.notice, notice_time) { state.notice.clear() }
+}
+
+fn key_help(app: App) -> Text {
+  "1-9 pick  space breed  -/+ mutation: {app.mutation.name}  q quit"
 }
 
 fn bar(text: Str) { ui.label(" {text}", style: Style { reverse: true }) }
@@ -53,6 +57,8 @@ fn handle_key(edit state: State, key: Key) {
     :char(' ') | :enter => if not state.app.breed() {
       state.notice = "Pick a favorite first, with the keys 1 to 9."
     }
+    :char('-') | :char('_') | :down => state.app.mutation = state.app.mutation.tamer()
+    :char('+') | :char('=') | :up => state.app.mutation = state.app.mutation.wilder()
     :char('q') => ui.quit()
     else => {}
   }

@@ -74,3 +74,26 @@ test "breeding with no favorite only says what to do, until the next key or for 
   if each(true, false) { _ = player.press("11") } else { player.session.advance(5s) }
   expect player.press("") == before
 }
+
+test "- and + make mutation tamer and wilder, and stop at the ends" {
+  var player = Player()
+  expect player.press("").contains("mutation: lively")
+  expect player.press("+").contains("mutation: wild")
+  expect player.press("=++").contains("mutation: feral")
+  expect player.press("---").contains("mutation: gentle")
+  expect player.press("---").contains("mutation: tame")
+}
+
+test "the mutation setting reaches the children" {
+  var tame = Player(), feral = Player()
+  parents = copy tame.state.app.current.litter.faces[..2]
+  _ = tame.press("--12 ")
+  _ = feral.press("++12 ")
+  surprises = [tame, feral].map(player => player.state.app.current.litter.faces.sum(child => {
+    Feature.all.count(
+      feature => parents.all(parent => parent.style(feature) != child.style(feature))
+    )
+  }))
+
+  expect surprises[0] <= 3 and surprises[1] >= 15
+}
