@@ -15,22 +15,50 @@ pub fn Generation.favorites(self) -> List<Face> {
   chosen
 }
 
-pub type App { pub readonly current: Generation, pub mutation: Mutation = :lively, rng: Rng }
+// `history` has every generation whole, so going back never has to breed anything again. It goes on
+// past `at`, the one on the screen, after the user has stepped back.
+pub type App {
+  history: List<Generation>,
+  pub readonly at: Size = 0,
+  pub mutation: Mutation = :lively,
+  rng: Rng,
+}
+  claim @at < @history.size
 
 pub fn App.new(seed: u64) -> App {
   var rng = random.new(seed)
   first = Generation { litter: litter.strangers(edit rng) }
-  App { current: first, rng }
+  App { history: [first], rng }
 }
+
+pub fn App.current(self) -> read Generation { @history[@at] }
 
 pub fn App.toggle_favorite(edit self, slot: Slot) {
-  @current.is_favorite[slot] = not @current.is_favorite[slot]
+  @history[@at].is_favorite[slot] = not @history[@at].is_favorite[slot]
 }
 
-// Returns false if there's no favorite to breed from.
+// Returns false if there's no favorite to breed from. The children replace any generations that the
+// user had stepped back from.
 pub fn App.breed(edit self) -> Bool {
-  favorites = @current.favorites()
+  favorites = @current().favorites()
   if favorites.is_empty() { return false }
-  @current = Generation { litter: litter.breed(favorites, @mutation, edit @rng) }
+  children = litter.breed(favorites, @mutation, edit @rng)
+  @history.truncate(@at + 1)
+  @history.push(Generation { litter: children })
+  @at += 1
+  true
+}
+
+// Returns false at the first generation.
+pub fn App.step_back(edit self) -> Bool {
+  if @at == 0 { return false }
+  @at -= 1
+  true
+}
+
+// Returns false at the newest generation.
+pub fn App.step_forward(edit self) -> Bool {
+  if @at + 1 == @history.size { return false }
+  @at += 1
   true
 }

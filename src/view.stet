@@ -18,7 +18,7 @@ pub fn show(edit state: State) {
     if columns < grid.min_columns or rows < grid.min_rows {
       ui.text("Nine faces need a terminal of at least {grid.min_columns} by {grid.min_rows + 1}.")
     } else {
-      ui.canvas((edit frame) => grid.paint(edit frame, state.app.current))
+      ui.canvas((edit frame) => grid.paint(edit frame, state.app.current()))
     }
   })
 
@@ -41,7 +41,7 @@ fn status_line(edit state: State) {
 }
 
 fn key_help(app: App) -> Text {
-  "1-9 pick  space breed  -/+ mutation: {app.mutation.name}  q quit"
+  "Gen {app.at + 1}  1-9 pick  space breed  -/+ mutation: {app.mutation.name}  b back  q quit"
 }
 
 fn bar(text: Str) { ui.label(" {text}", style: Style { reverse: true }) }
@@ -59,6 +59,14 @@ fn handle_key(edit state: State, key: Key) {
     }
     :char('-') | :char('_') | :down => state.app.mutation = state.app.mutation.tamer()
     :char('+') | :char('=') | :up => state.app.mutation = state.app.mutation.wilder()
+    :char('b') | :left | :backspace => state.notice = if state.app.step_back() {
+      "Back at generation {state.app.at + 1}. Press f to go forward again, or breed anew from here."
+    } else {
+      "This is the first generation."
+    }
+    :char('f') | :right => if not state.app.step_forward() {
+      state.notice = "This is the newest generation."
+    }
     :char('q') => ui.quit()
     else => {}
   }

@@ -39,7 +39,7 @@ fn shows(screen: Str, picture: [Text]) -> Bool {
 test "all nine faces are whole on any terminal that's large enough" {
   var player = Player(each((77, 22), (78, 23), (80, 24), (121, 31), (200, 60)), u64(each(0..4)))
   screen = player.press(each("", "123456789"))
-  for face in player.state.app.current.litter.faces { expect shows(screen, portrait.lines(face)) }
+  for face in player.state.app.current().litter.faces { expect shows(screen, portrait.lines(face)) }
 }
 
 test "a terminal that's too small says what's needed" {
@@ -52,16 +52,16 @@ test "a number marks a favorite, and unmarks it the second time" {
   expect player.press("").count("★") == 0
   expect player.press("195").count("★") == 3
   expect player.press("50").count("★") == 2
-  expect player.state.app.current.is_favorite
+  expect player.state.app.current().is_favorite
     == [true, false, false, false, false, false, false, false, true]
 }
 
 test "Space or Enter breeds the favorites, and their children start unmarked" {
   var player = Player()
-  parent = player.state.app.current.litter.faces[6]
+  parent = player.state.app.current().litter.faces[6]
   screen = player.press("7" + each(" ", "\r"))
   expect screen.count("★") == 0
-  for child in player.state.app.current.litter.faces {
+  for child in player.state.app.current().litter.faces {
     expect shows(screen, portrait.lines(child))
     expect Feature.all.count(feature => child.style(feature) == parent.style(feature)) >= 5
   }
@@ -86,14 +86,66 @@ test "- and + make mutation tamer and wilder, and stop at the ends" {
 
 test "the mutation setting reaches the children" {
   var tame = Player(), feral = Player()
-  parents = copy tame.state.app.current.litter.faces[..2]
+  parents = copy tame.state.app.current().litter.faces[..2]
   _ = tame.press("--12 ")
   _ = feral.press("++12 ")
-  surprises = [tame, feral].map(player => player.state.app.current.litter.faces.sum(child => {
+  surprises = [tame, feral].map(player => player.state.app.current().litter.faces.sum(child => {
     Feature.all.count(
       feature => parents.all(parent => parent.style(feature) != child.style(feature))
     )
   }))
 
   expect surprises[0] <= 3 and surprises[1] >= 15
+}
+
+// The screen without its last line.
+fn faces_of(screen: Str) -> Text { screen.lines()[..23].join("\n") }
+
+test "b brings back the very same faces and marks, and f returns" {
+  var player = Player()
+  first = player.press("27")
+  second = player.press(" 4")
+  third = player.press("+ ")
+  expect third.contains("Gen 3") and faces_of(third) != faces_of(second)
+  expect faces_of(player.press("b")) == faces_of(second)
+  expect faces_of(player.press("b")) == faces_of(first)
+  expect player.press("b").contains("This is the first generation")
+  expect player.press("ff") == third
+  expect player.press("f").contains("This is the newest generation")
+}
+
+test "breeding again after going back gives a new litter" {
+  var player = Player()
+  first_try = player.press("27 ")
+  second_try = player.press("b ")
+  expect second_try.contains("Gen 2") and second_try != first_try
+}
+
+type Step = pick(Slot) | breed | back | forward | wilder
+
+test "whatever is pressed, each generation looks as it was left" (steps: List<Step>) {
+  var player = Player(), behind = List<Text>(), ahead = List<Text>()
+  var shown = faces_of(player.press(""))
+  for step in steps.first_items(40) {
+    match step {
+      :pick(slot) => shown = faces_of(player.press("{slot + 1}"))
+      :wilder => _ = player.press("+")
+      :breed => if shown.contains("★") {
+        behind.push(replace(edit shown, faces_of(player.press(" "))))
+        ahead.clear()
+      } else {
+        _ = player.press(" ")
+      }
+      :back => {
+        _ = player.press("b")
+        if behind.pop() is some(earlier) { ahead.push(replace(edit shown, earlier)) }
+      }
+      :forward => {
+        _ = player.press("f")
+        if ahead.pop() is some(later) { behind.push(replace(edit shown, later)) }
+      }
+    }
+
+    expect faces_of(player.press("")) == shown
+  }
 }
