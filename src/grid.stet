@@ -1,7 +1,7 @@
 // Paints a generation as three rows of three faces, spread over all the room there is.
 import extra/tui { Frame, Style }
 import ./app { Generation }
-import ./face { Face, style_count }
+import ./face { style_count }
 import ./litter { Slot, litter_size }
 import ./portrait
 
@@ -25,7 +25,7 @@ fn third(total: Int, gap: Int, index: Int) -> Span {
   Span { start, size: (index + 1) * (total + gap) / 3 - gap - start }
 }
 
-pub fn paint(edit frame: Frame, generation: Generation) {
+pub fn paint(edit frame: Frame, generation: Generation, blinker: Slot?) {
   // The lines between the rows are given up before any of a face is.
   row_gap = if frame.rows >= min_rows + 2 { 1 } else { 0 }
   paint_rules(edit frame, row_gap)
@@ -33,7 +33,15 @@ pub fn paint(edit frame: Frame, generation: Generation) {
     across = third(frame.columns, 1, slot % 3)
     down = third(frame.rows, row_gap, slot / 3)
     is_favorite = generation.is_favorite[slot]
-    paint_face(edit frame, across, down, generation.litter.faces[slot], is_favorite)
+    face = generation.litter.faces[slot]
+    style = Style { color: :numbered(hair_colors[face.style(:hair)]), bold: is_favorite }
+    paint_centered(
+      edit frame,
+      across,
+      down,
+      portrait.lines(face, is_blinking: blinker == slot),
+      style,
+    )
     paint_marks(edit frame, across, down, slot, is_favorite)
   }
 }
@@ -52,11 +60,9 @@ fn paint_rules(edit frame: Frame, row_gap: Int) {
   }
 }
 
-fn paint_face(edit frame: Frame, across: Span, down: Span, face: Face, is_favorite: Bool) {
-  lines = portrait.lines(face)
+fn paint_centered(edit frame: Frame, across: Span, down: Span, lines: [Text], style: Style) {
   left = across.start + (across.size - portrait.columns) / 2
   top = down.start + (down.size - lines.size) / 2
-  style = Style { color: :numbered(hair_colors[face.style(:hair)]), bold: is_favorite }
   for row, line in lines { frame.put(left, top + row, line, style) }
 }
 

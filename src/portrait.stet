@@ -1,6 +1,6 @@
 // Puts a face's drawings together. Each feature has a row of its own, and a row is only ever joined
 // from left to right, so there's no way to draw one thing over another.
-import ./art { Beside, Cap, Head, Pair }
+import ./art { Beside, Cap, Half, Head, Pair }
 import ./face { Face }
 
 // Every line of a portrait is this wide.
@@ -12,11 +12,12 @@ type Reach = Int where 4 <= it <= 8
 
 type Level = brows | eyes | nose | whiskers | mouth
 
-pub fn lines(face: Face) -> List<Text> {
+pub fn lines(face: Face, is_blinking: Bool = false) -> List<Text> {
   head = art.heads[face.style(:head)]
   hair = art.hair[face.style(:hair)]
   brows = pair(art.brows[face.style(:brows)], eye_gap(face, head))
-  eyes = pair(art.eyes[face.style(:eyes)], eye_gap(face, head))
+  open_eyes = art.eyes[face.style(:eyes)]
+  eyes = pair(if is_blinking { closed(open_eyes) } else { open_eyes }, eye_gap(face, head))
   [
     cap(hair.crown, reach(face, head, :brows)),
     row(face, head, :brows, brows, hair.lock),
@@ -39,6 +40,13 @@ fn eye_gap(face: Face, head: Head) -> Size {
 fn pair(drawing: Pair, gap: Size) -> Text {
   drawing.left + drawing.link.repeat(gap) + drawing.right
 }
+
+// No open eye has a dash for its pupil, so a blink never makes a face look like a different one.
+fn closed(eyes: Pair) -> Pair {
+  Pair { ..eyes, left: lid(eyes.left), right: lid(eyes.right) }
+}
+
+fn lid(eye: Half) -> Half { eye[..1] + "-" + eye[2..] }
 
 // One line across the head, with `feature` between its two sides.
 fn row(face: Face, head: Head, level: Level, feature: Str, beside: Beside) -> Text {

@@ -100,3 +100,17 @@ test "every drawing is whole and in its place on every head" {
 }
 
 test "any mix of features can be read back from its picture" (face: Face) { check_portrait(face) }
+
+test "a blink changes just the two pupils, to something that no open eyes have" (face: Face) {
+  open = lines(face).join("\n")
+  shut = lines(face, is_blinking: true).join("\n")
+  var changes = ""
+  for at, byte in shut.bytes {
+    if byte != open[at] { changes.push_char(Char(byte)) }
+  }
+
+  expect changes == "--" and shut.size == open.size
+  for style in 0..style_count {
+    expect lines(face.with_style(:eyes, style)).join("\n") != shut
+  }
+}

@@ -3,13 +3,16 @@ import extra/term_ui as ui
 import extra/tui { Key, Style }
 import ./app { App }
 import ./grid
-import ./litter { Slot }
+import ./litter { Slot, litter_size }
 
 const notice_time = 4s
+const blink_time = 150ms
+const time_between_blinks = 700ms
 
 pub data State {
   app: App,
   notice: Text = "",  // shown in place of the keys
+  blinker: Slot? = none,
 }
 
 // This runs again after every key or timer, so change the state only inside a handler.
@@ -18,11 +21,12 @@ pub fn show(edit state: State) {
     if columns < grid.min_columns or rows < grid.min_rows {
       ui.text("Nine faces need a terminal of at least {grid.min_columns} by {grid.min_rows + 1}.")
     } else {
-      ui.canvas((edit frame) => grid.paint(edit frame, state.app.current()))
+      ui.canvas((edit frame) => grid.paint(edit frame, state.app.current(), state.blinker))
     }
   })
 
   status_line(edit state)
+  blink(edit state)
 
   ui.intercept_keys(event => {
     :key(key, :plain) = event else return false
@@ -30,6 +34,16 @@ pub fn show(edit state: State) {
     handle_key(edit state, key)
     true
   })
+}
+
+// Faces blink one at a time, since two that differ only in their pupils would look alike with their
+// eyes shut. The app's generator isn't used, so that a seed's faces don't depend on timing.
+fn blink(edit state: State) {
+  if state.blinker is none {
+    if ui.after("eyes open", time_between_blinks) { state.blinker = Random.below(litter_size) }
+  } else if ui.after("eyes shut", blink_time) {
+    state.blinker = none
+  }
 }
 
 fn status_line(edit state: State) {

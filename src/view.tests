@@ -69,10 +69,11 @@ test "Space or Enter breeds the favorites, and their children start unmarked" {
 
 test "breeding with no favorite only says what to do, until the next key or for a while" {
   var player = Player()
-  before = player.press("")
+  before = player.state.app.current().litter
   expect player.press(" ").contains("Pick a favorite first")
   if each(true, false) { _ = player.press("11") } else { player.session.advance(5s) }
-  expect player.press("") == before
+  expect player.press("").contains("Gen 1  1-9 pick")
+  expect player.state.app.current().litter == before
 }
 
 test "- and + make mutation tamer and wilder, and stop at the ends" {
@@ -147,5 +148,19 @@ test "whatever is pressed, each generation looks as it was left" (steps: List<St
     }
 
     expect faces_of(player.press("")) == shown
+  }
+}
+
+test "one face blinks now and then, and opens its eyes again" {
+  var player = Player()
+  staring = player.press("")
+  faces = player.state.app.current().litter.faces
+  for _ in 0..5 {
+    player.session.advance(700ms)
+    screen = player.press("")
+    expect faces.count(face => shows(screen, portrait.lines(face, is_blinking: true))) == 1
+    expect faces.count(face => shows(screen, portrait.lines(face))) == 8
+    player.session.advance(150ms)
+    expect player.press("") == staring
   }
 }
