@@ -35,22 +35,23 @@ pub const heads: [Head; style_count] = [
   Head { sides: `{{{{{`, flares: [0, 1, 2, 2, 2], chin: `'~~~~~~~~~'` },  // shaggy
 ]
 
-// `lock` hangs beside the brows, and `tress` below the ears.
-pub data Hair { crown: Cap, lock: Beside = "", tress: Beside = "" }
+// `lock` hangs beside the brows, and `tress` below the ears. Only a tall portrait has room for
+// `top`, above the crown.
+pub data Hair { crown: Cap, top: Cap = "           ", lock: Beside = "", tress: Beside = "" }
 
 pub const hair: [Hair; style_count] = [
-  Hair { crown: ` .-------. ` },                           // bald
-  Hair { crown: ` .--\|/--. ` },                           // sprout
-  Hair { crown: ` .-"""""-. `, lock: `{{` },               // tufts
-  Hair { crown: `////\\\\\\\` },                           // side parting
-  Hair { crown: `|||||||||||` },                           // crew cut
-  Hair { crown: `,;;;;;;;;;,`, lock: `;;`, tress: `;` },   // mop
-  Hair { crown: `/////^\\\\\`, lock: `//`, tress: `||` },  // long
-  Hair { crown: `@@@@@@@@@@@`, lock: `@@` },               // curls
-  Hair { crown: `_[#######]_` },                           // hat
-  Hair { crown: `(((((&)))))`, lock: `((`, tress: `%%` },  // braids
-  Hair { crown: `\\\\\|/////`, lock: `>>` },               // shock
-  Hair { crown: `(\_--^--_/)` },                           // horns
+  Hair { crown: ` .-------. ` },                                               // bald
+  Hair { crown: ` .--\|/--. `, top: `   \ | /   ` },                           // sprout
+  Hair { crown: ` .-"""""-. `, lock: `{{` },                                   // tufts
+  Hair { crown: `////\\\\\\\`, top: `  _,_____  ` },                           // side parting
+  Hair { crown: `|||||||||||`, top: `___________` },                           // crew cut
+  Hair { crown: `,;;;;;;;;;,`, top: `  ,,,,,,,  `, lock: `;;`, tress: `;` },   // mop
+  Hair { crown: `/////^\\\\\`, top: `  ___ ___  `, lock: `//`, tress: `||` },  // long
+  Hair { crown: `@@@@@@@@@@@`, top: ` @@@@@@@@@ `, lock: `@@` },               // curls
+  Hair { crown: `_[#######]_`, top: ` .#######. ` },                           // hat
+  Hair { crown: `(((((&)))))`, top: `   ((&))   `, lock: `((`, tress: `%%` },  // braids
+  Hair { crown: `\\\\\|/////`, top: `\  \ | /  /`, lock: `>>` },               // shock
+  Hair { crown: `(\_--^--_/)`, top: `/|       |\` },                           // horns
 ]
 
 // `link` is repeated across the gap between the two, as the bridge of a pair of glasses is.
@@ -102,19 +103,22 @@ pub const ears: [Beside; style_count] = [
   `<<`,
 ]
 
-pub const noses: [Centered; style_count] = [
-  `,`,
-  `>`,
-  `/_ `,
-  `._.`,
-  `(_)`,
-  `\_/`,
-  `/_\`,
-  `(_._)`,
-  `<___ `,
-  `(___)`,
-  `( : )`,
-  `(_/"\_)`,
+// Only a tall portrait has room for `bridge`, above the tip.
+pub data Nose { tip: Centered, bridge: Centered = "" }
+
+pub const noses: [Nose; style_count] = [
+  Nose { tip: `,` },                         // dot
+  Nose { tip: `>`, bridge: `\  ` },          // pointed
+  Nose { tip: `/_ `, bridge: `/` },          // sharp
+  Nose { tip: `._.`, bridge: `|` },          // button
+  Nose { tip: `(_)`, bridge: `| |` },        // round
+  Nose { tip: `\_/`, bridge: `| |` },        // long
+  Nose { tip: `/_\`, bridge: `|` },          // wedge
+  Nose { tip: `(_._)`, bridge: `/ \` },      // flared
+  Nose { tip: `<___ `, bridge: `_/ ` },      // beak
+  Nose { tip: `(___)`, bridge: `) (` },      // bulb
+  Nose { tip: `( : )`, bridge: `.-.` },      // snout
+  Nose { tip: `(_/"\_)`, bridge: `/   \` },  // huge
 ]
 
 pub const whiskers: [Centered; style_count] = [

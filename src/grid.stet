@@ -3,11 +3,11 @@ import extra/tui { Frame, Style }
 import ./app { Generation }
 import ./face { style_count }
 import ./litter { Slot, litter_size }
-import ./portrait
+import ./portrait { Height }
 
 // Each cell needs a column on either side of its portrait for a favorite's bars.
 pub const min_columns = 3 * (portrait.columns + 2) + 2
-pub const min_rows = 3 * portrait.rows
+pub const min_rows = 3 * Height.short.rows
 
 // A face's color goes with its hair, which makes families easy to spot. These are midtones, so that
 // they show on both dark and light terminals.
@@ -25,6 +25,10 @@ fn third(total: Int, gap: Int, index: Int) -> Span {
   Span { start, size: (index + 1) * (total + gap) / 3 - gap - start }
 }
 
+pub fn portrait_height(rows: Int) -> Height {
+  if rows >= 3 * Height.tall.rows + 2 { :tall } else { :short }
+}
+
 pub fn paint(edit frame: Frame, generation: Generation, blinker: Slot?) {
   // The lines between the rows are given up before any of a face is.
   row_gap = if frame.rows >= min_rows + 2 { 1 } else { 0 }
@@ -35,13 +39,8 @@ pub fn paint(edit frame: Frame, generation: Generation, blinker: Slot?) {
     is_favorite = generation.is_favorite[slot]
     face = generation.litter.faces[slot]
     style = Style { color: :numbered(hair_colors[face.style(:hair)]), bold: is_favorite }
-    paint_centered(
-      edit frame,
-      across,
-      down,
-      portrait.lines(face, is_blinking: blinker == slot),
-      style,
-    )
+    lines = portrait.lines(face, portrait_height(frame.rows), is_blinking: blinker == slot)
+    paint_centered(edit frame, across, down, lines, style)
     paint_marks(edit frame, across, down, slot, is_favorite)
   }
 }

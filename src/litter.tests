@@ -24,7 +24,10 @@ fn surprises(child: Face, favorites: [Face]) -> Int {
 // The rules of breeding, as NOTES.md words them.
 fn check_litter(children: [Face], favorites: [Face]) {
   expect children.size == 9
-  expect Set.of(children.map(child => portrait.lines(child))).size == 9
+  for height in portrait.Height.all {
+    expect Set.of(children.map(child => portrait.lines(child, height))).size == 9
+  }
+
   for child in children {
     expect favorites.any(parent => in_common(child, parent).size >= 4)
     expect surprises(child, favorites) <= 3

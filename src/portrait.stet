@@ -5,24 +5,46 @@ import ./face { Face }
 
 // Every line of a portrait is this wide.
 pub const columns = 23
-pub const rows = 7
+
+// Nine short portraits fit an 80 by 24 terminal.
+pub table Height | rows: Int {
+  short          | 7
+  tall           | 10
+}
 
 // How many columns the inside of a head has on each side of the middle one.
 type Reach = Int where 4 <= it <= 8
 
 type Level = brows | eyes | nose | whiskers | mouth
 
-pub fn lines(face: Face, is_blinking: Bool = false) -> List<Text> {
+pub fn lines(face: Face, height: Height, is_blinking: Bool = false) -> List<Text> {
   head = art.heads[face.style(:head)]
   hair = art.hair[face.style(:hair)]
   brows = pair(art.brows[face.style(:brows)], eye_gap(face, head))
   open_eyes = art.eyes[face.style(:eyes)]
   eyes = pair(if is_blinking { closed(open_eyes) } else { open_eyes }, eye_gap(face, head))
-  [
-    cap(hair.crown, reach(face, head, :brows)),
-    row(face, head, :brows, brows, hair.lock),
-    row(face, head, :eyes, eyes, art.ears[face.style(:ears)]),
-    row(face, head, :nose, art.noses[face.style(:nose)], hair.tress),
+  ears = art.ears[face.style(:ears)]
+  nose = art.noses[face.style(:nose)]
+
+  // A tall head is drawn out at the level of its eyes, where its sides are upright.
+  upper: List<Text> = match height {
+    :short => [
+      cap(hair.crown, reach(face, head, :brows)),
+      row(face, head, :brows, brows, hair.lock),
+      row(face, head, :eyes, eyes, ears),
+    ]
+    :tall => [
+      cap(hair.top, reach(face, head, :brows)),
+      cap(hair.crown, reach(face, head, :brows)),
+      row(face, head, :brows, "", hair.lock),
+      row(face, head, :eyes, brows, hair.lock),
+      row(face, head, :eyes, eyes, ears),
+      row(face, head, :eyes, nose.bridge, hair.tress),
+    ]
+  }
+
+  upper + [
+    row(face, head, :nose, nose.tip, hair.tress),
     row(face, head, :whiskers, art.whiskers[face.style(:whiskers)], hair.tress),
     row(face, head, :mouth, art.mouths[face.style(:mouth)], ""),
     cap(head.chin, reach(face, head, :mouth)),

@@ -2,7 +2,7 @@ import ./face { Style, style_count }
 
 test "a mild clerk" {
   clerk = Face { styles: [0, 3, 0, 1, 0, 1, 0, 0], width: 0, eye_spacing: 0 }
-  expect lines(clerk) == [
+  expect lines(clerk, :short) == [
     `      ////\\\\\\\      `,
     `      /  _   _  \      `,
     `    (|  (.)-(.)  |)    `,
@@ -15,10 +15,22 @@ test "a mild clerk" {
 
 test "a furious walrus" {
   walrus = Face { styles: [4, 2, 11, 11, 5, 9, 11, 11], width: 2, eye_spacing: 1 }
-  expect lines(walrus) == [
+  expect lines(walrus, :short) == [
     `     .---"""""---.     `,
     `  {{/  \\\   ///  \}}  `,
     ` ((|   <@\   /@>   |)) `,
+    `  (      (___)      )  `,
+    `  (    ///|||\\\    )  `,
+    `   \    \/---\/    /   `,
+    `   '-----(___)-----'   `,
+  ]
+  expect lines(walrus, :tall) == [
+    `                       `,
+    `     .---"""""---.     `,
+    `  {{/             \}}  `,
+    ` {{|   \\\   ///   |}} `,
+    ` ((|   <@\   /@>   |)) `,
+    `   |      ) (      |   `,
     `  (      (___)      )  `,
     `  (    ///|||\\\    )  `,
     `   \    \/---\/    /   `,
@@ -50,11 +62,16 @@ fn shows_pair(inside: Str, drawing: Pair) -> Bool {
 // Works out a face's styles from its picture alone. It panics unless both sides of the head are
 // unbroken, and each feature is there in full between them.
 fn read_styles(picture: [Text]) -> [Style; 8] {
-  head_style = only_style(style => outline(art.heads[style].chin) == outline(picture[6]))
+  is_tall = picture.size == 10
+  levels: List<Int> = if is_tall { [0, 1, 1, 1, 2, 3, 4] } else { [0, 1, 2, 3, 4] }
+  (crown, brows, nose) = if is_tall { (1, 1, 4) } else { (0, 0, 2) }
+  chin = picture[picture.size - 1]
+  head_style = only_style(style => outline(art.heads[style].chin) == outline(chin))
   head = art.heads[head_style]
-  width = (picture[6].trim().size - head.chin.trim().size) / 2 - head.flares[4]
+  width = (chin.trim().size - head.chin.trim().size) / 2 - head.flares[4]
   var insides = List<Str>(), outsides = List<Str>()
-  for level, line in picture[1..6] {
+  for at, level in levels {
+    line = picture[crown + 1 + at]
     left = 6 - width - head.flares[level]
     right = line.size - 1 - left
     side = Char(head.sides[level])
@@ -67,26 +84,27 @@ fn read_styles(picture: [Text]) -> [Style; 8] {
     outsides.push(line[..left].trim_start())
   }
 
-  hair = only_style(style => outline(art.hair[style].crown) == outline(picture[0]))
-  if outsides[0] != art.hair[hair].lock or outsides[2] != art.hair[hair].tress {
+  hair = only_style(style => outline(art.hair[style].crown) == outline(picture[crown]))
+  if outsides[0] != art.hair[hair].lock or outsides[nose] != art.hair[hair].tress {
     panic("stray hair")
   }
 
   [
     head_style,
     hair,
-    only_style(style => shows_pair(insides[0], art.brows[style])),
-    only_style(style => shows_pair(insides[1], art.eyes[style])),
-    only_style(style => art.ears[style] == outsides[1]),
-    only_style(style => art.noses[style].trim() == insides[2]),
-    only_style(style => art.whiskers[style].trim() == insides[3]),
-    only_style(style => art.mouths[style].trim() == insides[4]),
+    only_style(style => shows_pair(insides[brows], art.brows[style])),
+    only_style(style => shows_pair(insides[brows + 1], art.eyes[style])),
+    only_style(style => art.ears[style] == outsides[brows + 1]),
+    only_style(style => art.noses[style].tip.trim() == insides[nose]),
+    only_style(style => art.whiskers[style].trim() == insides[nose + 1]),
+    only_style(style => art.mouths[style].trim() == insides[nose + 2]),
   ]
 }
 
 // Since the styles can be read back, faces whose styles differ can't look alike.
-fn check_portrait(face: Face) {
-  picture = lines(face)
+fn check_portrait(face: Face, height: Height) {
+  picture = lines(face, height)
+  expect picture.size == height.rows
   expect read_styles(picture) == face.styles
   expect picture.all(line => line.size == columns)
   expect picture.all(
@@ -96,14 +114,20 @@ fn check_portrait(face: Face) {
 
 test "every drawing is whole and in its place on every head" {
   face = Face { styles: [each(0..style_count); 8], width: each(0..3), eye_spacing: each(0..3) }
-  for head in 0..style_count { check_portrait(face.with_style(:head, head)) }
+  height = each(Height.all)
+  for head in 0..style_count { check_portrait(face.with_style(:head, head), height) }
 }
 
-test "any mix of features can be read back from its picture" (face: Face) { check_portrait(face) }
+test "any mix of features can be read back from its picture" (face: Face, height: Height) {
+  check_portrait(face, height)
+}
 
-test "a blink changes just the two pupils, to something that no open eyes have" (face: Face) {
-  open = lines(face).join("\n")
-  shut = lines(face, is_blinking: true).join("\n")
+test "a blink changes just the two pupils, to something that no open eyes have" (
+  face: Face,
+  height: Height,
+) {
+  open = lines(face, height).join("\n")
+  shut = lines(face, height, is_blinking: true).join("\n")
   var changes = ""
   for at, byte in shut.bytes {
     if byte != open[at] { changes.push_char(Char(byte)) }
@@ -111,6 +135,6 @@ test "a blink changes just the two pupils, to something that no open eyes have" 
 
   expect changes == "--" and shut.size == open.size
   for style in 0..style_count {
-    expect lines(face.with_style(:eyes, style)).join("\n") != shut
+    expect lines(face.with_style(:eyes, style), height).join("\n") != shut
   }
 }

@@ -1,9 +1,11 @@
 // What the screen shows, and what each key does.
 import extra/term_ui as ui
 import extra/tui { Key, Style }
+import ./album
 import ./app { App }
 import ./grid
 import ./litter { Slot, litter_size }
+import ./portrait { Height }
 
 const notice_time = 4s
 const blink_time = 150ms
@@ -13,27 +15,35 @@ pub data State {
   app: App,
   notice: Text = "",  // shown in place of the keys
   blinker: Slot? = none,
+  is_saving: Bool = false,  // the next key says which face
 }
 
 // This runs again after every key or timer, so change the state only inside a handler.
 pub fn show(edit state: State) {
   ui.with_size((columns, rows) => {
-    if columns < grid.min_columns or rows < grid.min_rows {
+    grid_rows = rows - 1  // The last is the status line.
+    if columns < grid.min_columns or grid_rows < grid.min_rows {
       ui.text("Nine faces need a terminal of at least {grid.min_columns} by {grid.min_rows + 1}.")
+      ui.spacer()
     } else {
       ui.canvas((edit frame) => grid.paint(edit frame, state.app.current(), state.blinker))
     }
+
+    status_line(edit state)
+    ui.intercept_keys(event => {
+      :key(key, :plain) = event else return false
+      state.notice.clear()
+      if replace(edit state.is_saving, false) {
+        finish_saving(edit state, key, grid.portrait_height(grid_rows))
+      } else {
+        handle_key(edit state, key)
+      }
+
+      true
+    })
   })
 
-  status_line(edit state)
   blink(edit state)
-
-  ui.intercept_keys(event => {
-    :key(key, :plain) = event else return false
-    state.notice.clear()
-    handle_key(edit state, key)
-    true
-  })
 }
 
 // Faces blink one at a time, since two that differ only in their pupils would look alike with their
@@ -47,6 +57,10 @@ fn blink(edit state: State) {
 }
 
 fn status_line(edit state: State) {
+  if state.is_saving {
+    return bar("Save which face? Press 1 to 9, or any other key to cancel.")
+  }
+
   if state.notice.is_empty() { return bar(key_help(state.app)) }
   bar(state.notice)
 
@@ -55,7 +69,8 @@ fn status_line(edit state: State) {
 }
 
 fn key_help(app: App) -> Text {
-  "Gen {app.at + 1}  1-9 pick  space breed  -/+ mutation: {app.mutation.name}  b back  q quit"
+  mutation = "-/+ mutation: {app.mutation.name}"
+  "Gen {app.at + 1}  1-9 pick  space breed  {mutation}  b back  s save  q quit"
 }
 
 fn bar(text: Str) { ui.label(" {text}", style: Style { reverse: true }) }
@@ -81,7 +96,19 @@ fn handle_key(edit state: State, key: Key) {
     :char('f') | :right => if not state.app.step_forward() {
       state.notice = "This is the newest generation."
     }
+    :char('s') => state.is_saving = true
     :char('q') => ui.quit()
     else => {}
   }
+}
+
+// The face is saved at the height that it has on the screen, and with its eyes open.
+fn finish_saving(edit state: State, key: Key, height: Height) {
+  slot = slot_for(key) else return
+  name = album.save(portrait.lines(state.app.current().litter.faces[slot], height)) catch e {
+    state.notice = "Not saved: {e}"
+    return
+  }
+
+  state.notice = "Saved face {slot + 1} as {name}."
 }

@@ -1,6 +1,9 @@
 // A Session runs the view with no terminal.
+import io
+import system { FakeDisk }
 import ./face { Feature }
-import ./portrait
+
+with Fs, Disk, FileInfo, FileControl = FakeDisk.new()
 
 type Player { state: State, session: ui.Session }
 
@@ -18,10 +21,12 @@ fn Player.press(edit self, keys: Str) -> Text {
 // Whether all of `picture` is on the screen, with each line directly below the one before.
 fn shows(screen: Str, picture: [Text]) -> Bool {
   rows = screen.lines().map(line => line.char_list())
+  widest = rows.map(row => row.size).max() else 0
   for top in 0..=rows.size - picture.size {
-    for left in 0..rows[top].size {
+    for left in 0..widest {
       var is_here = true
       for down, line in picture {
+        if line.is_blank() { continue }
         start = left + line.size - line.trim_start().size
         drawn = line.trim().char_list()
         row = rows[top + down]
@@ -36,10 +41,14 @@ fn shows(screen: Str, picture: [Text]) -> Bool {
   false
 }
 
-test "all nine faces are whole on any terminal that's large enough" {
-  var player = Player(each((77, 22), (78, 23), (80, 24), (121, 31), (200, 60)), u64(each(0..4)))
+test "all nine faces are whole on any terminal that's large enough, and tall if they fit" {
+  size = each((77, 22), (78, 23), (80, 24), (121, 32), (77, 33), (200, 60))
+  var player = Player(size, u64(each(0..4)))
   screen = player.press(each("", "123456789"))
-  for face in player.state.app.current().litter.faces { expect shows(screen, portrait.lines(face)) }
+  height: portrait.Height = if size.1 >= 33 { :tall } else { :short }
+  for face in player.state.app.current().litter.faces {
+    expect shows(screen, portrait.lines(face, height))
+  }
 }
 
 test "a terminal that's too small says what's needed" {
@@ -62,7 +71,7 @@ test "Space or Enter breeds the favorites, and their children start unmarked" {
   screen = player.press("7" + each(" ", "\r"))
   expect screen.count("★") == 0
   for child in player.state.app.current().litter.faces {
-    expect shows(screen, portrait.lines(child))
+    expect shows(screen, portrait.lines(child, :short))
     expect Feature.all.count(feature => child.style(feature) == parent.style(feature)) >= 5
   }
 }
@@ -158,9 +167,55 @@ test "one face blinks now and then, and opens its eyes again" {
   for _ in 0..5 {
     player.session.advance(700ms)
     screen = player.press("")
-    expect faces.count(face => shows(screen, portrait.lines(face, is_blinking: true))) == 1
-    expect faces.count(face => shows(screen, portrait.lines(face))) == 8
+    expect faces.count(face => shows(screen, portrait.lines(face, :short, is_blinking: true))) == 1
+    expect faces.count(face => shows(screen, portrait.lines(face, :short))) == 8
     player.session.advance(150ms)
     expect player.press("") == staring
   }
+}
+
+test "s and a number save that face as it is on the screen" {
+  (rows, lines) = each((24, 7), (32, 7), (33, 10))
+  var player = Player((80, rows))
+  staring = player.press("")
+  expect player.press("s").contains("Save which face?")
+  screen = player.press("2")
+  expect screen.contains("Saved face 2 as face-1.txt") and not screen.contains("★")
+
+  saved = io.read_text("face-1.txt").lines().map(line => Text(line))
+  face = player.state.app.current().litter.faces[1]
+  drawn = portrait.lines(face, if lines == 7 { :short } else { :tall })
+  expect saved == drawn.filter(line => not line.is_blank()).map(line => Text(line.trim_end()))
+  expect shows(staring, saved)
+}
+
+test "a face that's saved in the middle of a blink has its eyes open" {
+  var player = Player()
+  staring = player.press("")
+  player.session.advance(700ms)
+  _ = player.press("")
+  slot = player.state.blinker else panic("nobody is blinking")
+  _ = player.press("s{slot + 1}")
+  expect shows(staring, io.read_text("face-1.txt").lines().map(line => Text(line)))
+}
+
+test "any other key cancels a save, and does nothing else" {
+  var player = Player()
+  before = player.press("1")
+  expect player.press("s" + each("\x1b", " ", "0", "q")) == before
+  expect not io.exists("face-1.txt") and not player.session.has_quit()
+}
+
+test "a save that fails says so, and the faces stay" {
+  var player = Player()
+  before = player.press("")
+  Fs.free_bytes = 0
+  screen = player.press("s1")
+  expect screen.contains("Not saved") and faces_of(screen) == faces_of(before)
+  expect not io.exists("face-1.txt")
+}
+
+test "every key is listed on the narrowest terminal" {
+  var player = Player((77, 22))
+  expect player.press("").contains("s save  q quit")
 }

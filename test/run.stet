@@ -2,6 +2,7 @@
 //
 // Keep this to starting, a key or two and quitting. Test whole screens with a ui.Session.
 import exec
+import io
 import net
 import settings
 import tasks
@@ -25,12 +26,18 @@ fn main() {
     input_permit: exec.any_input(),
   }
 
-  // To pass arguments, write "{program} ARG" in place of `program`.
   :started(child) = exec.start(program, options) else panic("it didn't start")
   terminal = Exec.stream(child, :input) else panic("it has no terminal")
   var screen = tui.Pane.new(80, 24, 0)
   wait_for(terminal, edit screen, "1-9 pick")
   terminal.add("5".bytes)
+  wait_for(terminal, edit screen, "★")
+  terminal.add(" s3".bytes)
+  wait_for(terminal, edit screen, "Saved face 3 as face-1.txt")
+  saved = io.read_text("face-1.txt")
+  if saved.lines().size != 7 { panic("that isn't a portrait: {saved}") }
+  for line in saved.lines() { wait_for(terminal, edit screen, line.trim()) }
+  terminal.add("b".bytes)
   wait_for(terminal, edit screen, "★")
   terminal.add("q".bytes)
 
