@@ -29,6 +29,43 @@ type Gene = Int where 0 <= it < feature_count
 // How far past one gene another is, counting around. It never lands on the first again.
 type Offset = Int where 1 <= it < feature_count
 
+spec fn count_genes(holds: fn(Gene) -> Bool) -> Int {
+  Int(holds(0))
+    + Int(holds(1))
+    + Int(holds(2))
+    + Int(holds(3))
+    + Int(holds(4))
+    + Int(holds(5))
+    + Int(holds(6))
+    + Int(holds(7))
+}
+
+// At least half of the child's features are this parent's.
+pub spec fn takes_after(child: Face, parent: Face) -> Bool {
+  count_genes(gene => child.styles[gene] == parent.styles[gene]) >= 4
+}
+
+// How many of the child's features no favorite has.
+pub spec fn surprise_count(child: Face, favorites: [Face]) -> Int {
+  count_genes(gene => every parent in favorites { parent.styles[gene] != child.styles[gene] })
+}
+
+// No other favorite has the style that this one has for that feature.
+pub spec fn is_unique(favorites: [Face], parent: Face, gene: Gene) -> Bool {
+  favorites.count(favorite => favorite.styles[gene] == parent.styles[gene]) == 1
+}
+
+// If the parent has any features that no other favorite has, the child has one of them.
+pub spec fn has_trademark(child: Face, parent: Face, favorites: [Face]) -> Bool {
+  if any gene in 0..8 { is_unique(favorites, parent, gene) } {
+    any gene in 0..8 {
+      is_unique(favorites, parent, gene) and child.styles[gene] == parent.styles[gene]
+    }
+  } else {
+    true
+  }
+}
+
 // Returns a child that takes after `favorites[lead]`, and looks like none of its siblings.
 pub fn child(
   favorites: [Face],
@@ -38,6 +75,9 @@ pub fn child(
   edit rng: Rng,
 ) -> Face {
   require lead < favorites.size, siblings.size < style_count - 1
+  claim takes_after(result, favorites[lead]) and has_trademark(result, favorites[lead], favorites)
+  claim surprise_count(result, favorites) <= 3
+  claim every sibling in siblings { sibling.styles != result.styles }
 
   kept = trademark(favorites, lead, edit rng)
   for _ in 0..max_tries {
@@ -53,6 +93,9 @@ pub fn child(
 // favorite has, if there is one, so that the parent adds something that the rest couldn't.
 fn trademark(favorites: [Face], lead: Size, edit rng: Rng) -> Gene {
   require lead < favorites.size
+  claim every gene in 0..feature_count {
+    if is_unique(favorites, favorites[lead], gene) { is_unique(favorites, favorites[lead], result) }
+  }
 
   var own = List<Gene>()
   for gene in 0..feature_count {
@@ -72,12 +115,23 @@ fn choose_mate(favorites: [Face], lead: Size, edit rng: Rng) -> Size {
   if other < lead { other } else { other + 1 }
 }
 
+// How many of these styles are neither parent's.
+spec fn count_strays(styles: [Style; feature_count], lead: Face, mate: Face) -> Int {
+  count_genes(gene => styles[gene] != lead.styles[gene] and styles[gene] != mate.styles[gene])
+}
+
 fn cross(lead: Face, mate: Face, kept: Gene, mutation: Mutation, edit rng: Rng) -> Face {
+  claim takes_after(result, lead) and result.styles[kept] == lead.styles[kept]
+  claim count_strays(result.styles, lead, mate) <= 3
+
   var offsets: [Offset; 7] = [1, 2, 3, 4, 5, 6, 7]
   rng.shuffle(edit offsets)
 
   var styles = lead.styles
   for i in 0..features_from_mate {
+    invariant styles[kept] == lead.styles[kept] and count_strays(styles, lead, lead) <= i
+    invariant count_strays(styles, lead, mate) <= min(i, max_surprises)
+
     gene = (kept + offsets[i]) % feature_count
     styles[gene] = mate.styles[gene]
     if i < max_surprises and rng.below(100) < mutation.percent {
@@ -109,10 +163,17 @@ fn blend(a: Notch, b: Notch, mutation: Mutation, edit rng: Rng) -> Notch {
 // one, since there are more styles than faces.
 fn set_apart(parent: Face, kept: Gene, siblings: [Face], edit rng: Rng) -> Face {
   require siblings.size < style_count - 1
+  claim takes_after(result, parent) and result.styles[kept] == parent.styles[kept]
+  claim count_strays(result.styles, parent, parent) <= 1
+  claim every sibling in siblings { sibling.styles != result.styles }
 
   gene = (kept + rng.between(1, feature_count - 1)) % feature_count
   taken = siblings.map(sibling => sibling.styles[gene]) + [parent.styles[gene]]
   var unused = every_style.filter(style => not taken.has(style))
+  prove not unused.is_empty() by {
+    if unused.is_empty() { pigeonhole(every_style, style => style, taken) }
+  }
+
   rng.shuffle(edit unused)  // This breaks a tie between a milder style and a stranger one.
   nearest =
     unused.min_by(style => (style - parent.styles[gene]).abs()) else panic("no style is left")

@@ -1,7 +1,7 @@
 // Nine faces that are shown together.
 import random { Rng }
 import ./face { Face, Style }
-import ./heredity { Mutation }
+import ./heredity { Mutation, has_trademark, surprise_count, takes_after }
 
 pub const litter_size = 9
 
@@ -15,8 +15,12 @@ pub type Litter { pub readonly faces: List<Face> }
 
 // Strangers have only the nine mildest styles, so the rest are left for mutation to find.
 fn shuffled_mild_styles(edit rng: Rng) -> [Style; litter_size] {
+  claim result.all_distinct(style => style)
+
   var styles: [Style; litter_size] = [0, 1, 2, 3, 4, 5, 6, 7, 8]
+  spec in_order = styles
   rng.shuffle(edit styles)
+  proof permutation_distinct(styles, in_order, style => style)
   styles
 }
 
@@ -32,6 +36,8 @@ pub fn strangers(edit rng: Rng) -> Litter {
   mouths = shuffled_mild_styles(edit rng)
   var faces = List<Face>()
   for i in 0..litter_size {
+    invariant faces.size == i and every j in 0..i { faces[j].styles[0] == heads[j] }
+
     faces.push(Face {
       styles: [heads[i], hair[i], brows[i], eyes[i], ears[i], noses[i], whiskers[i], mouths[i]],
       width: rng.below(3),
@@ -45,6 +51,15 @@ pub fn strangers(edit rng: Rng) -> Litter {
 // Returns the next generation. The favorites take turns to be a child's lead parent.
 pub fn breed(favorites: [Face], mutation: Mutation, edit rng: Rng) -> Litter {
   require 1 <= favorites.size <= litter_size
+  claim never panics
+  claim every child in result.faces {
+    surprise_count(child, favorites) <= 3 and any parent in favorites { takes_after(child, parent) }
+  }
+
+  // Every favorite contributes, through a child of its own.
+  claim every slot, parent in favorites {
+    takes_after(result.faces[slot], parent) and has_trademark(result.faces[slot], parent, favorites)
+  }
 
   var faces = List<Face>()
   for slot in 0..litter_size {

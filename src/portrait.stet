@@ -18,6 +18,9 @@ type Reach = Int where 4 <= it <= 8
 type Level = brows | eyes | nose | whiskers | mouth
 
 pub fn lines(face: Face, height: Height, is_blinking: Bool = false) -> List<Text> {
+  claim never panics
+  claim result.size == height.rows and every line in result { line.size == columns }
+
   head = art.heads[face.style(:head)]
   hair = art.hair[face.style(:hair)]
   brows = pair(art.brows[face.style(:brows)], eye_gap(face, head))
@@ -60,6 +63,8 @@ fn eye_gap(face: Face, head: Head) -> Size {
 }
 
 fn pair(drawing: Pair, gap: Size) -> Text {
+  claim result.size == 6 + gap
+
   drawing.left + drawing.link.repeat(gap) + drawing.right
 }
 
@@ -72,28 +77,42 @@ fn lid(eye: Half) -> Half { eye[..1] + "-" + eye[2..] }
 
 // One line across the head, with `feature` between its two sides.
 fn row(face: Face, head: Head, level: Level, feature: Str, beside: Beside) -> Text {
+  // The feature fits between the sides.
+  proved require feature.size <= 2 * reach(face, head, level) + 1
+  claim result.size == columns
+
   edge = beside + head.sides[Int(level)..Int(level) + 1]
   inside = centered(feature, 2 * reach(face, head, level) + 1)
   centered(edge + inside + mirrored(edge), columns)
 }
 
 fn cap(drawing: Cap, to: Reach) -> Text {
+  claim result.size == columns
+
   left = drawing[..2] + drawing[2..3].repeat(to - 4)
   right = drawing[8..9].repeat(to - 4) + drawing[9..]
   centered(left + drawing[2..9] + right, columns)
 }
 
 fn centered(text: Str, width: Size) -> Text {
-  require text.size <= width
+  proved require text.size <= width
+  claim result.size == width
 
   spare = width - text.size
   " ".repeat(spare / 2) + text + " ".repeat(spare - spare / 2)
 }
 
 fn mirrored(text: Str) -> Text {
-  var result = ""
-  for char in text.char_list().reversed() { result.push_char(mirror_image(char)) }
-  result
+  claim result.size == text.size
+
+  var image = ""
+  for char in text.chars {
+    invariant image.size + _rest.size == text.size
+
+    image.insert(0, "{mirror_image(char)}")
+  }
+
+  image
 }
 
 table mirror_image(char: Char) -> Char {
