@@ -15,3 +15,18 @@
 4. A face's features stay on its head, and none overwrites another.
 5. Going back shows me the very same nine faces.
 6. A saved portrait is the face I asked for, and never replaces a file that I already have.
+
+## Other rules
+- The first nine faces have no feature in common, and only the nine mildest styles of each. The
+  other three come only by mutation.
+- Tame mutation moves to a neighboring style, and wild mutation can land on any.
+- A child may be an exact copy of a parent, but never of a sibling.
+- Breeding with no favorite changes nothing, and says so. New children start unmarked.
+- Going back restores that generation's marks too, and leaves the mutation setting alone. Breeding
+  the same favorites again gives a new litter.
+- Generations last until the program ends. Only saved portraits outlive it.
+- A portrait is saved at the height that it has on the screen, with its eyes open. A save that fails
+  says why, and the program goes on.
+- Only one face blinks at a time. A face's color goes with its hair, and color is never needed to
+  tell faces or favorites apart.
+- On a terminal that's too small, a message takes the place of the faces, and the keys still work.
