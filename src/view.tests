@@ -1,7 +1,8 @@
 // A Session runs the view with no terminal.
 import io
 import system { FakeDisk }
-import ./face { Feature }
+import ./face { Face, Feature }
+import ./screens { cropped, pictures_of, pictures_on, starred_numbers }
 
 with Fs, Disk, FileInfo, FileControl = FakeDisk.new()
 
@@ -18,37 +19,16 @@ fn Player.press(edit self, keys: Str) -> Text {
   @session.render((edit provider) => with ui.View = edit provider { show(edit state) }).text()
 }
 
-// Whether all of `picture` is on the screen, with each line directly below the one before.
-fn shows(screen: Str, picture: [Text]) -> Bool {
-  rows = screen.lines().map(line => line.char_list())
-  widest = rows.map(row => row.size).max() else 0
-  for top in 0..=rows.size - picture.size {
-    for left in 0..widest {
-      var is_here = true
-      for down, line in picture {
-        if line.is_blank() { continue }
-        start = left + line.size - line.trim_start().size
-        drawn = line.trim().char_list()
-        row = rows[top + down]
-        is_here = start + drawn.size <= row.size and row[start..start + drawn.size] == drawn
-        if not is_here { break }
-      }
+fn Player.faces(self) -> List<Face> { @state.app.current().litter.faces }
 
-      if is_here { return true }
-    }
-  }
-
-  false
-}
+fn saved_lines(name: Str) -> List<Text> { io.read_text("./{name}").lines().map(line => Text(line)) }
 
 test "all nine faces are whole on any terminal that's large enough, and tall if they fit" {
   size = each((77, 22), (78, 23), (80, 24), (121, 32), (77, 33), (200, 60))
   var player = Player(size, u64(each(0..4)))
   screen = player.press(each("", "123456789"))
   height: portrait.Height = if size.1 >= 33 { :tall } else { :short }
-  for face in player.state.app.current().litter.faces {
-    expect shows(screen, portrait.lines(face, height))
-  }
+  expect pictures_on(screen) == pictures_of(player.faces(), height)
 }
 
 test "a terminal that's too small says what's needed" {
@@ -65,13 +45,29 @@ test "a number marks a favorite, and unmarks it the second time" {
     == [true, false, false, false, false, false, false, false, true]
 }
 
+test "a number stars the face under that number, and that's the face that breeds" {
+  var player = Player()
+  number = each(1..10)
+  screen = player.press("{number}")
+  expect starred_numbers(screen) == [number]
+
+  // Strangers share no feature, so the children can take after only one of them.
+  chosen = pictures_on(screen)[number - 1]
+  parent = player.faces().first_where(face => pictures_of([face]) == [chosen])
+    else panic("that face isn't in the litter")
+  _ = player.press(" ")
+  for child in player.faces() {
+    expect Feature.all.count(feature => child.style(feature) == parent.style(feature)) >= 5
+  }
+}
+
 test "Space or Enter breeds the favorites, and their children start unmarked" {
   var player = Player()
-  parent = player.state.app.current().litter.faces[6]
+  parent = player.faces()[6]
   screen = player.press("7" + each(" ", "\r"))
   expect screen.count("★") == 0
-  for child in player.state.app.current().litter.faces {
-    expect shows(screen, portrait.lines(child, :short))
+  expect pictures_on(screen) == pictures_of(player.faces())
+  for child in player.faces() {
     expect Feature.all.count(feature => child.style(feature) == parent.style(feature)) >= 5
   }
 }
@@ -96,10 +92,10 @@ test "- and + make mutation tamer and wilder, and stop at the ends" {
 
 test "the mutation setting reaches the children" {
   var tame = Player(), feral = Player()
-  parents = copy tame.state.app.current().litter.faces[..2]
+  parents = copy tame.faces()[..2]
   _ = tame.press("--12 ")
   _ = feral.press("++12 ")
-  surprises = [tame, feral].map(player => player.state.app.current().litter.faces.sum(child => {
+  surprises = [tame, feral].map(player => player.faces().sum(child => {
     Feature.all.count(
       feature => parents.all(parent => parent.style(feature) != child.style(feature))
     )
@@ -163,12 +159,14 @@ test "whatever is pressed, each generation looks as it was left" (steps: List<St
 test "one face blinks now and then, and opens its eyes again" {
   var player = Player()
   staring = player.press("")
-  faces = player.state.app.current().litter.faces
+  faces = player.faces()
   for _ in 0..5 {
     player.session.advance(700ms)
     screen = player.press("")
-    expect faces.count(face => shows(screen, portrait.lines(face, :short, is_blinking: true))) == 1
-    expect faces.count(face => shows(screen, portrait.lines(face, :short))) == 8
+    slot = player.state.blinker else panic("nobody is blinking")
+    var pictures = pictures_of(faces)
+    pictures[slot] = cropped(portrait.lines(faces[slot], :short, is_blinking: true))
+    expect pictures_on(screen) == pictures and screen != staring
     player.session.advance(150ms)
     expect player.press("") == staring
   }
@@ -176,17 +174,18 @@ test "one face blinks now and then, and opens its eyes again" {
 
 test "s and a number save that face as it is on the screen" {
   (rows, lines) = each((24, 7), (32, 7), (33, 10))
+  number = each(1..10)
   var player = Player((80, rows))
   staring = player.press("")
   expect player.press("s").contains("Save which face?")
-  screen = player.press("2")
-  expect screen.contains("Saved face 2 as face-1.txt") and not screen.contains("★")
+  screen = player.press("{number}")
+  expect screen.contains("Saved face {number} as face-1.txt") and not screen.contains("★")
 
-  saved = io.read_text("face-1.txt").lines().map(line => Text(line))
-  face = player.state.app.current().litter.faces[1]
+  saved = saved_lines("face-1.txt")
+  face = player.faces()[number - 1]
   drawn = portrait.lines(face, if lines == 7 { :short } else { :tall })
   expect saved == drawn.filter(line => not line.is_blank()).map(line => Text(line.trim_end()))
-  expect shows(staring, saved)
+  expect cropped(saved) == pictures_on(staring)[number - 1]
 }
 
 test "a face that's saved in the middle of a blink has its eyes open" {
@@ -196,7 +195,7 @@ test "a face that's saved in the middle of a blink has its eyes open" {
   _ = player.press("")
   slot = player.state.blinker else panic("nobody is blinking")
   _ = player.press("s{slot + 1}")
-  expect shows(staring, io.read_text("face-1.txt").lines().map(line => Text(line)))
+  expect cropped(saved_lines("face-1.txt")) == pictures_on(staring)[slot]
 }
 
 test "any other key cancels a save, and does nothing else" {

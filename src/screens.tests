@@ -1,0 +1,60 @@
+// Reads a screen as a player does, by its rules and numbers. It knows none of grid's arithmetic.
+import ./face { Face }
+import ./portrait { Height }
+
+// What's between the rules, from one number down to the next. `picture` is all that's there apart
+// from the number, the star and the bars.
+pub data Cell { number: Int, is_starred: Bool, has_bars: Bool, picture: List<Text> }
+
+// Returns the cells in reading order.
+pub fn cells_of(screen: Str) -> List<Cell> {
+  lines = screen.lines()
+  var bands = List<List<List<Text>>>()
+  for line in lines[..lines.size - 1] {
+    if line.contains("┼") { continue }
+    parts = line.split_text("│").map(part => Text(part))
+    if line.bytes.any(byte => byte.is_digit()) { bands.push([]) }
+    edit band = bands.last() else panic("the grid doesn't start with a number: {line}")
+    band.push(parts)
+  }
+
+  bands.flat_map(band => List.filled_by(3, column => read_cell(band.map(parts => parts[column]))))
+}
+
+fn read_cell(lines: [Text]) -> Cell {
+  number = lines[0].first_bytes(3).trim().to_int() else panic("a cell has no number: {lines[0]}")
+  marks: List<Text> = ["{number}", "★", "▌", "▐"]
+  Cell {
+    number,
+    is_starred: lines[0].contains("★"),
+    has_bars: lines[1..].all(line => line.starts_with("▌") and line.ends_with("▐")),
+    picture: cropped(lines.map(line => blanked(line, marks))),
+  }
+}
+
+fn blanked(line: Str, marks: [Text]) -> Text {
+  var rest = Text(line)
+  for mark in marks { rest = rest.replace(mark, " ") }
+  rest
+}
+
+// Cuts away the blank space on all four sides of a picture.
+pub fn cropped(picture: [Text]) -> List<Text> {
+  top = picture.find_where(line => not line.is_blank()) else return []
+  bottom = picture.find_last_where(line => not line.is_blank()) else return []
+  drawn = picture.filter(line => not line.is_blank())
+  margin = drawn.map(line => line.size - line.trim_start().size).min() else 0
+  picture[top..bottom + 1].map(
+    line => Text(if line.is_blank() { "" } else { line[margin..].trim_end() })
+  )
+}
+
+pub fn pictures_on(screen: Str) -> List<List<Text>> { cells_of(screen).map(cell => cell.picture) }
+
+pub fn pictures_of(faces: [Face], height: Height = :short) -> List<List<Text>> {
+  faces.map(face => cropped(portrait.lines(face, height)))
+}
+
+pub fn starred_numbers(screen: Str) -> List<Int> {
+  cells_of(screen).filter(cell => cell.is_starred).map(cell => cell.number)
+}
