@@ -28,7 +28,8 @@ pub type App {
 }
   claim @at < @history.size
 
-pub fn App.new(seed: u64) -> App {
+// This and `breed` use no port, such as the clock or Random, so the seed decides every face.
+pub fn App.new(seed: u64) -> App uses nothing {
   var rng = random.new(seed)
   first = Generation { litter: litter.strangers(edit rng) }
   App { history: [first], rng }
@@ -46,7 +47,7 @@ pub fn App.toggle_favorite(edit self, slot: Slot) {
 
 // Returns false if there's no favorite to breed from. The children replace any generations that the
 // user had stepped back from.
-pub fn App.breed(edit self) -> Bool {
+pub fn App.breed(edit self) -> Bool uses nothing {
   claim result == (old self).current().is_favorite.has(true)
   claim if not result { identical(self, old self) }
 
