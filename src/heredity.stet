@@ -109,6 +109,7 @@ fn trademark(favorites: [Face], lead: Size, edit rng: Rng) -> Gene {
 // A lone favorite is its own mate.
 fn choose_mate(favorites: [Face], lead: Size, edit rng: Rng) -> Size {
   require lead < favorites.size
+  claim result < favorites.size and (result == lead) == (favorites.size == 1)
 
   if favorites.size == 1 { return lead }
   other = rng.below(favorites.size - 1)
@@ -141,8 +142,8 @@ fn cross(lead: Face, mate: Face, kept: Gene, mutation: Mutation, edit rng: Rng) 
 
   Face {
     styles,
-    width: blend(lead.width, mate.width, mutation, edit rng),
-    eye_spacing: blend(lead.eye_spacing, mate.eye_spacing, mutation, edit rng),
+    width: measurement(lead.width, mate.width, mutation, edit rng),
+    eye_spacing: measurement(lead.eye_spacing, mate.eye_spacing, mutation, edit rng),
   }
 }
 
@@ -155,8 +156,14 @@ fn mutated(style: Style, reach: Int, edit rng: Rng) -> Style {
 }
 
 // A measurement falls anywhere from one parent's to the other's, unless it mutates.
-fn blend(a: Notch, b: Notch, mutation: Mutation, edit rng: Rng) -> Notch {
-  if rng.below(100) < mutation.percent { rng.below(3) } else { rng.between(min(a, b), max(a, b)) }
+fn measurement(a: Notch, b: Notch, mutation: Mutation, edit rng: Rng) -> Notch {
+  if rng.below(100) < mutation.percent { rng.below(3) } else { blend(a, b, edit rng) }
+}
+
+fn blend(a: Notch, b: Notch, edit rng: Rng) -> Notch {
+  claim a <= result <= b or b <= result <= a
+
+  rng.between(min(a, b), max(a, b))
 }
 
 // Changes one feature of `parent` to the nearest other style that no sibling has. There always is

@@ -1,5 +1,5 @@
 import random
-import ./face { Feature }
+import ./face { Feature, Notch }
 import ./portrait
 
 test "nine strangers have no feature in common" (seed: u64) {
@@ -79,6 +79,60 @@ test "every child of two strangers has something of each" (seed: u64, mutation: 
   parents = copy strangers(edit rng).faces[..2]
   for child in breed(parents, mutation, edit rng).faces {
     expect parents.all(parent => not in_common(child, parent).is_empty())
+  }
+}
+
+fn children_of_100_litters(favorites: [Face], mutation: Mutation) -> List<Face> {
+  var rng = random.new(1), children = List<Face>()
+  for _ in 0..100 { children.extend(breed(favorites, mutation, edit rng).faces) }
+  children
+}
+
+// A face that has the same style for every feature, so that it's plain what came from it.
+fn uniform(style: Style) -> Face { Face { styles: [style; 8], width: 1, eye_spacing: 1 } }
+
+test "without a surprise, a child has four features from one favorite and four from another" {
+  styles: List<Style> = [1, 5, 9]
+  favorites = styles.map(style => uniform(style))
+  children =
+    children_of_100_litters(favorites, :tame).filter(child => surprises(child, favorites) == 0)
+  expect children.size > 800
+  for child in children {
+    expect favorites.map(parent => in_common(child, parent).size).sorted() == [0, 4, 4]
+  }
+
+  // Any feature can come from any favorite, and any two favorites can be mates.
+  for parent in favorites {
+    expect Feature.all.all(feature => children.any(child => in_common(child, parent).has(feature)))
+    expect children.any(child => in_common(child, parent).is_empty())
+  }
+}
+
+// At the tamest, 2 measurements in 100 mutate, and at most two thirds of those land outside.
+fn check_measurements(notches: [Notch], a: Notch, b: Notch) {
+  for notch in 0..3 {
+    count = notches.count(other => other == notch)
+    if a <= notch <= b or b <= notch <= a { expect count > 200 } else { expect count < 18 }
+  }
+}
+
+test "width and eye spacing fall anywhere between the parents', and seldom outside" {
+  (a, b): (Notch, Notch) = (each(0..3), each(0..3))
+  favorites = [
+    Face { ..uniform(2), width: a, eye_spacing: 2 - a },
+    Face { ..uniform(7), width: b, eye_spacing: 2 - b },
+  ]
+
+  children = children_of_100_litters(favorites, :tame)
+  check_measurements(children.map(child => child.width), a, b)
+  check_measurements(children.map(child => child.eye_spacing), 2 - a, 2 - b)
+}
+
+test "wild mutation takes width and eye spacing outside the parents' too" {
+  children = children_of_100_litters([uniform(2), uniform(7)], :wild)
+  for notch in 0..3 {
+    expect children.count(child => child.width == notch) > 90
+    expect children.count(child => child.eye_spacing == notch) > 90
   }
 }
 
