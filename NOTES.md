@@ -5,6 +5,7 @@
   as in an editor's undo. Until you breed, you can still step forward to them.
 - What if the favorites are too alike to give nine different children, as a single favorite is?
   "No two alike" wins over the mutation setting, so some children get a surprise even at the tamest.
+  That surprise is only a step to a neighboring style, in one feature, or in two if one won't do.
 
 ## Rules that must always hold
 1. Every child takes after the faces I chose: at least half of its eight features are one

@@ -19,6 +19,7 @@ pub fn Mutation.wilder(self) -> Mutation { Mutation.all.get(Int(self) + 1) else 
 
 const features_from_mate = 4
 const max_surprises = 3
+const max_siblings = 8
 
 // If this many children in a row are twins of a sibling, the parents are too alike to go on with.
 const max_tries = 20
@@ -66,6 +67,13 @@ pub spec fn has_trademark(child: Face, parent: Face, favorites: [Face]) -> Bool 
   }
 }
 
+// Each of the child's features is at most `reach` styles away from a favorite's.
+pub spec fn stays_near(child: Face, favorites: [Face], reach: Int) -> Bool {
+  every gene in 0..8 {
+    any parent in favorites { (child.styles[gene] - parent.styles[gene]).abs() <= reach }
+  }
+}
+
 // Returns a child that takes after `favorites[lead]`, and looks like none of its siblings.
 pub fn child(
   favorites: [Face],
@@ -74,9 +82,9 @@ pub fn child(
   mutation: Mutation,
   edit rng: Rng,
 ) -> Face {
-  require lead < favorites.size, siblings.size < style_count - 1
+  require lead < favorites.size, siblings.size <= max_siblings
   claim takes_after(result, favorites[lead]) and has_trademark(result, favorites[lead], favorites)
-  claim surprise_count(result, favorites) <= 3
+  claim surprise_count(result, favorites) <= 3 and stays_near(result, favorites, mutation.reach)
   claim every sibling in siblings { sibling.styles != result.styles }
 
   kept = trademark(favorites, lead, edit rng)
@@ -121,9 +129,18 @@ spec fn count_strays(styles: [Style; feature_count], lead: Face, mate: Face) -> 
   count_genes(gene => styles[gene] != lead.styles[gene] and styles[gene] != mate.styles[gene])
 }
 
+// Each of these styles is at most `reach` away from one parent's.
+spec fn is_within(reach: Int, styles: [Style; feature_count], lead: Face, mate: Face) -> Bool {
+  every gene in 0..8 {
+    (styles[gene] - lead.styles[gene]).abs() <= reach
+      or (styles[gene] - mate.styles[gene]).abs() <= reach
+  }
+}
+
 fn cross(lead: Face, mate: Face, kept: Gene, mutation: Mutation, edit rng: Rng) -> Face {
   claim takes_after(result, lead) and result.styles[kept] == lead.styles[kept]
   claim count_strays(result.styles, lead, mate) <= 3
+  claim is_within(mutation.reach, result.styles, lead, mate)
 
   var offsets: [Offset; 7] = [1, 2, 3, 4, 5, 6, 7]
   rng.shuffle(edit offsets)
@@ -132,6 +149,7 @@ fn cross(lead: Face, mate: Face, kept: Gene, mutation: Mutation, edit rng: Rng) 
   for i in 0..features_from_mate {
     invariant styles[kept] == lead.styles[kept] and count_strays(styles, lead, lead) <= i
     invariant count_strays(styles, lead, mate) <= min(i, max_surprises)
+    invariant is_within(mutation.reach, styles, lead, mate)
 
     gene = (kept + offsets[i]) % feature_count
     styles[gene] = mate.styles[gene]
@@ -150,6 +168,7 @@ fn cross(lead: Face, mate: Face, kept: Gene, mutation: Mutation, edit rng: Rng) 
 // Returns another style, at most `reach` away.
 fn mutated(style: Style, reach: Int, edit rng: Rng) -> Style {
   require 1 <= reach <= style_count
+  claim 1 <= (result - style).abs() <= reach
 
   other = rng.between(max(style - reach, 0), min(style + reach, style_count - 1) - 1)
   if other < style { other } else { other + 1 }
@@ -166,28 +185,57 @@ fn blend(a: Notch, b: Notch, edit rng: Rng) -> Notch {
   rng.between(min(a, b), max(a, b))
 }
 
-// Changes one feature of `parent` to the nearest other style that no sibling has. There always is
-// one, since there are more styles than faces.
+// Moves one of the parent's features to a neighboring style, or two if one won't do, so that it's
+// unlike every sibling. That's within the reach of even the tamest setting.
 fn set_apart(parent: Face, kept: Gene, siblings: [Face], edit rng: Rng) -> Face {
-  require siblings.size < style_count - 1
+  require siblings.size <= max_siblings
   claim takes_after(result, parent) and result.styles[kept] == parent.styles[kept]
-  claim count_strays(result.styles, parent, parent) <= 1
+  claim count_strays(result.styles, parent, parent) <= 2
+  claim is_within(1, result.styles, parent, parent)
   claim every sibling in siblings { sibling.styles != result.styles }
 
-  gene = (kept + rng.between(1, feature_count - 1)) % feature_count
-  taken = siblings.map(sibling => sibling.styles[gene]) + [parent.styles[gene]]
-  var unused = every_style.filter(style => not taken.has(style))
+  neighbors = neighboring_styles(parent, edit rng)
+  taken = siblings.map(sibling => sibling.styles)
+  var unused = nudges.filter(nudge => not taken.has(nudged(parent, neighbors, kept, nudge)))
   prove not unused.is_empty() by {
-    if unused.is_empty() { pigeonhole(every_style, style => style, taken) }
+    if unused.is_empty() {
+      pigeonhole(nudges, nudge => nudged(parent, neighbors, kept, nudge), taken)
+    }
   }
 
-  rng.shuffle(edit unused)  // This breaks a tie between a milder style and a stranger one.
-  nearest =
-    unused.min_by(style => (style - parent.styles[gene]).abs()) else panic("no style is left")
-
-  var changed = parent
-  changed.styles[gene] = nearest
-  changed
+  rng.shuffle(edit unused)  // This breaks the tie between those that move as many features.
+  smallest = unused.min_by(nudge => nudge.0 != nudge.1) else panic("no nudge is left")
+  Face { ..parent, styles: nudged(parent, neighbors, kept, smallest) }
 }
 
-const every_style: List<Style> = [0, 1, 2, 3, 4, 5, 6, 7, 8, 9, 10, 11]
+// Two features to move, or the same one twice, counted from the one that's kept.
+type Nudge = (Offset, Offset)
+
+// Each gives a different face, and there are more of them than a child has siblings.
+const nudges: List<Nudge> = [(1, 1), (2, 2), (3, 3), (4, 4), (5, 5), (6, 6), (7, 7), (1, 2), (3, 4)]
+
+fn nudged(
+  parent: Face,
+  neighbors: [Style; feature_count],
+  kept: Gene,
+  nudge: Nudge,
+) -> [Style; feature_count] {
+  (first, second) = ((kept + nudge.0) % feature_count, (kept + nudge.1) % feature_count)
+  var styles = parent.styles
+  styles[first] = neighbors[first]
+  styles[second] = neighbors[second]
+  styles
+}
+
+fn neighboring_styles(parent: Face, edit rng: Rng) -> [Style; feature_count] {
+  claim every gene in 0..feature_count { (result[gene] - parent.styles[gene]).abs() == 1 }
+
+  var styles = parent.styles
+  for gene in 0..feature_count {
+    invariant every done in 0..gene { (styles[done] - parent.styles[done]).abs() == 1 }
+
+    styles[gene] = mutated(parent.styles[gene], 1, edit rng)
+  }
+
+  styles
+}

@@ -1,7 +1,7 @@
 // Nine faces that are shown together.
 import random { Rng }
 import ./face { Face, Style }
-import ./heredity { Mutation, has_trademark, surprise_count, takes_after }
+import ./heredity { Mutation, has_trademark, stays_near, surprise_count, takes_after }
 
 pub const litter_size = 9
 
@@ -54,6 +54,11 @@ pub fn breed(favorites: [Face], mutation: Mutation, edit rng: Rng) -> Litter {
   claim never panics
   claim every child in result.faces {
     surprise_count(child, favorites) <= 3 and any parent in favorites { takes_after(child, parent) }
+  }
+
+  // Tame mutation moves only to a neighboring style.
+  claim if mutation is :tame {
+    every child in result.faces { stays_near(child, favorites, 1) }
   }
 
   // Every favorite contributes, through a child of its own.

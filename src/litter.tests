@@ -136,6 +136,21 @@ test "wild mutation takes width and eye spacing outside the parents' too" {
   }
 }
 
+test "tame mutation moves to a neighboring style, even to set a lone favorite's children apart" {
+  style = each(0..12)
+  seen = Set.of(
+    children_of_100_litters([uniform(style)], :tame).flat_map(child => copy child.styles[..])
+  )
+  expect seen.keys().sorted() == [style - 1, style, style + 1].filter(near => 0 <= near <= 11)
+}
+
+test "wild mutation can land on any style" {
+  children = children_of_100_litters([uniform(each(0..12))], each(:wild, :feral))
+  for feature in Feature.all {
+    expect Set.of(children.map(child => child.style(feature))).size == 12
+  }
+}
+
 fn surprises_in_100_litters(mutation: Mutation) -> Int {
   var rng = random.new(1), total = 0
   for _ in 0..100 {
