@@ -15,7 +15,7 @@ pub type Litter { pub readonly faces: List<Face> }
 
 // Strangers have only the nine mildest styles, so the rest are left for mutation to find.
 fn shuffled_mild_styles(edit rng: Rng) -> [Style; litter_size] {
-  claim result.all_distinct(style => style)
+  claim result.all_distinct(style => style) and every style in result { style < 9 }
 
   var styles: [Style; litter_size] = [0, 1, 2, 3, 4, 5, 6, 7, 8]
   spec in_order = styles
@@ -24,8 +24,17 @@ fn shuffled_mild_styles(edit rng: Rng) -> [Style; litter_size] {
   styles
 }
 
-// Returns a first generation, in which no two faces have a feature in common.
+// No two of the faces have a feature in common, and they have only the nine mildest styles.
+pub spec fn are_strangers(faces: [Face]) -> Bool {
+  every gene in 0..8 {
+    faces.all_distinct(face => face.styles[gene]) and every face in faces { face.styles[gene] < 9 }
+  }
+}
+
+// Returns a first generation.
 pub fn strangers(edit rng: Rng) -> Litter {
+  claim are_strangers(result.faces)
+
   heads = shuffled_mild_styles(edit rng)
   hair = shuffled_mild_styles(edit rng)
   brows = shuffled_mild_styles(edit rng)
@@ -36,7 +45,10 @@ pub fn strangers(edit rng: Rng) -> Litter {
   mouths = shuffled_mild_styles(edit rng)
   var faces = List<Face>()
   for i in 0..litter_size {
-    invariant faces.size == i and every j in 0..i { faces[j].styles[0] == heads[j] }
+    invariant faces.size == i and every j in 0..i {
+      faces[j].styles
+        == [heads[j], hair[j], brows[j], eyes[j], ears[j], noses[j], whiskers[j], mouths[j]]
+    }
 
     faces.push(Face {
       styles: [heads[i], hair[i], brows[i], eyes[i], ears[i], noses[i], whiskers[i], mouths[i]],
