@@ -4,7 +4,10 @@ import io
 // Saves the picture in the first of face-1.txt, face-2.txt and so on that doesn't exist, and
 // returns that name.
 pub fn save(picture: [Text]) -> Text {
+  // save_new never replaces a file.
   claim never uses files except [io.exists, io.save_new]
+  claim before io.save_new(_, contents, _) { contents == plain_text(picture).bytes }
+  claim if succeeds { io.save_new returned _ }
 
   text = plain_text(picture)
   var number = 0

@@ -1,3 +1,4 @@
+import sim
 import system { FakeDisk }
 import tasks
 
@@ -19,4 +20,18 @@ test "several saves at once each get a file of their own" {
   pictures: List<Text> = ["a", "b", "c"]
   names = tasks.map(pictures, picture => save([picture]))
   for at, name in names { expect io.read_text("./{name}") == "{pictures[at]}\n" }
+}
+
+test "whatever fails, an old file is kept, and a new one is whole" {
+  io.save("face-1.txt", "mine")
+  saved_as = simulate(() => sim.with_crashes(() => some(save(["new", "face"])) catch _ { none }))
+
+  Disk.restart(Sim.below(9))
+  expect io.read_text("face-1.txt") == "mine"
+  if saved_as is some(name) { expect io.exists("./{name}") and name != "face-1.txt" }
+  for name in io.list_names(".") {
+    if name.starts_with("face-") and name != "face-1.txt" {
+      expect io.read_text("./{name}") == "new\nface\n"
+    }
+  }
 }

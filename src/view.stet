@@ -76,6 +76,10 @@ fn key_help(app: App) -> Text {
 fn bar(text: Str) { ui.label(" {text}", style: Style { reverse: true }) }
 
 fn slot_for(key: Key) -> Slot? {
+  claim every slot in 0..litter_size {
+    (result == slot) == (key is :char(digit) and Int(digit) == Int('1') + slot)
+  }
+
   :char(char) = key else return none
   Slot.of(Int(try char.to_digit(10)) - 1)
 }
@@ -104,6 +108,15 @@ fn handle_key(edit state: State, key: Key) {
 
 // The face is saved at the height that it has on the screen, and with its eyes open.
 fn finish_saving(edit state: State, key: Key, height: Height) {
+  // A number saves that face of the generation on the screen, once. No other key saves anything.
+  claim album.save.calls.size == Int(slot_for(key) is not none)
+  claim before album.save(picture) {
+    slot_for(key) is some(slot)
+      and picture == portrait.lines((old state).app.current().litter.faces[slot], height)
+  }
+
+  claim identical(state.app, old state.app)
+
   slot = slot_for(key) else return
   name = album.save(portrait.lines(state.app.current().litter.faces[slot], height)) catch e {
     state.notice = "Not saved: {e}"
