@@ -156,6 +156,61 @@ test "whatever is pressed, each generation looks as it was left" (steps: List<St
   }
 }
 
+test "the other keys for a command do just what its main key does" {
+  (key, main_key) = each(
+    ("\r", " "),
+    ("_", "-"),
+    ("\x1b[B", "-"),
+    ("=", "+"),
+    ("\x1b[A", "+"),
+    ("\x1b[D", "b"),
+    ("\x7f", "b"),
+    ("\x1b[C", "f"),
+  )
+
+  // Every command has something to do in the second of three generations.
+  var player = Player(), other = Player()
+  before = player.press("27 4 b11")
+  _ = other.press("27 4 b11")
+  screen = player.press(key)
+  expect screen == other.press(main_key) and screen != before
+}
+
+test "a key that has no command changes nothing" {
+  var player = Player()
+  before = player.press("27 4 b11")
+  expect player.press(each("0", "x", "B", "Q", "é", "٣", "\t", "\x1b", "\x1b1", "\x02")) == before
+  expect not player.session.has_quit()
+}
+
+test "going back and forward leaves the mutation setting alone" {
+  var player = Player()
+  _ = player.press("-1 ++")
+  expect player.press("b0").contains("Gen 1  1-9 pick  space breed  -/+ mutation: wild")
+  expect player.press("+f").contains("Gen 2  1-9 pick  space breed  -/+ mutation: feral")
+}
+
+test "breeding after going back replaces the later generations" {
+  var player = Player()
+  first = player.press("27")
+  second = player.press(" 4 5 bbb ")
+  screen = player.press("f")
+  expect screen.contains("This is the newest generation") and faces_of(screen) == faces_of(second)
+  expect faces_of(player.press("b")) == faces_of(first)
+}
+
+test "the keys work on a terminal that's too small, and the faces return when it grows" {
+  var cramped = Player(), roomy = Player()
+  _ = cramped.press("")
+  cramped.session.resize(each((76, 24), (80, 21), (10, 2), (1, 1)))
+  expect not cramped.press("27 +4 bs3").contains("│")
+  _ = roomy.press("27 +4 bs3")
+  expect saved_lines("face-1.txt") == saved_lines("face-2.txt")
+
+  cramped.session.resize((80, 24))
+  expect cramped.press("0") == roomy.press("0")
+}
+
 test "one face blinks now and then, and opens its eyes again" {
   var player = Player()
   staring = player.press("")
@@ -172,6 +227,22 @@ test "one face blinks now and then, and opens its eyes again" {
   }
 }
 
+test "every face gets its turn to blink" {
+  var player = Player(), blinkers = Set<Int>()
+  staring = pictures_on(player.press(""))
+  for _ in 0..150 {
+    player.session.advance(700ms)
+    for slot, picture in pictures_on(player.press("")) {
+      if picture != staring[slot] { blinkers.add(slot) }
+    }
+
+    player.session.advance(150ms)
+    _ = player.press("")
+  }
+
+  expect blinkers.size == 9
+}
+
 test "s and a number save that face as it is on the screen" {
   (rows, lines) = each((24, 7), (32, 7), (33, 10))
   number = each(1..10)
@@ -186,6 +257,16 @@ test "s and a number save that face as it is on the screen" {
   drawn = portrait.lines(face, if lines == 7 { :short } else { :tall })
   expect saved == drawn.filter(line => not line.is_blank()).map(line => Text(line.trim_end()))
   expect cropped(saved) == pictures_on(staring)[number - 1]
+}
+
+test "a save takes the face that's there now, after going back or resizing" {
+  var player = Player()
+  _ = player.press("27 4 bs")
+  player.session.resize(each((80, 24), (80, 40)))
+  shown = pictures_on(player.press(""))
+  _ = player.press("6s8")
+  expect cropped(saved_lines("face-1.txt")) == shown[5]
+  expect cropped(saved_lines("face-2.txt")) == shown[7]
 }
 
 test "a face that's saved in the middle of a blink has its eyes open" {
