@@ -17,9 +17,43 @@ type Reach = Int where 4 <= it <= 8
 
 type Level = brows | eyes | nose | whiskers | mouth
 
+// All of `feature` is in the middle of the line, between the places of the head's two sides. The
+// left side is there too, with all of `beside` just outside it.
+spec fn is_whole(line: Str, face: Face, level: Level, feature: Str, beside: Beside) -> Bool {
+  head = art.heads[face.style(:head)]
+  (left, right) = (10 - reach(face, head, level), 12 + reach(face, head, level))
+  start = (23 - feature.size) / 2
+  line.size == 23
+    and left < start
+    and start + feature.size <= right
+    and line.bytes[start..start + feature.size] == feature.bytes
+    and line.bytes[left] == head.sides.bytes[Int(level)]
+    and line.bytes[left - beside.size..left] == beside.bytes
+}
+
+// Brows, eyes and ears, nose, whiskers and mouth are each whole on a line of their own, in that
+// order. The eyes aren't covered during a blink.
+spec fn has_every_feature(picture: [Text], face: Face, height: Height, is_blinking: Bool) -> Bool {
+  gap = eye_gap(face, art.heads[face.style(:head)])
+  hair = art.hair[face.style(:hair)]
+  brows = pair(art.brows[face.style(:brows)], gap)
+  eyes = pair(art.eyes[face.style(:eyes)], gap)
+  ears = art.ears[face.style(:ears)]
+  whiskers = art.whiskers[face.style(:whiskers)]
+  (brow_line, brow_level) = if height is :tall { (3, Level.eyes) } else { (1, Level.brows) }
+  chin = height.rows - 1
+  picture.size == height.rows
+    and is_whole(picture[brow_line], face, brow_level, brows, hair.lock)
+    and (is_blinking or is_whole(picture[brow_line + 1], face, :eyes, eyes, ears))
+    and is_whole(picture[chin - 3], face, :nose, art.noses[face.style(:nose)].tip, hair.tress)
+    and is_whole(picture[chin - 2], face, :whiskers, whiskers, hair.tress)
+    and is_whole(picture[chin - 1], face, :mouth, art.mouths[face.style(:mouth)], "")
+}
+
 pub fn lines(face: Face, height: Height, is_blinking: Bool = false) -> List<Text> {
   claim never panics
   claim result.size == height.rows and every line in result { line.size == columns }
+  claim has_every_feature(result, face, height, is_blinking)
 
   head = art.heads[face.style(:head)]
   hair = art.hair[face.style(:hair)]
@@ -64,6 +98,7 @@ fn eye_gap(face: Face, head: Head) -> Size {
 
 fn pair(drawing: Pair, gap: Size) -> Text {
   claim result.size == 6 + gap
+  claim result.bytes[..3] == drawing.left.bytes and result.bytes[3 + gap..] == drawing.right.bytes
 
   drawing.left + drawing.link.repeat(gap) + drawing.right
 }
@@ -80,6 +115,7 @@ fn row(face: Face, head: Head, level: Level, feature: Str, beside: Beside) -> Te
   // The feature fits between the sides.
   proved require feature.size <= 2 * reach(face, head, level) + 1
   claim result.size == columns
+  claim if head == art.heads[face.style(:head)] { is_whole(result, face, level, feature, beside) }
 
   edge = beside + head.sides[Int(level)..Int(level) + 1]
   inside = centered(feature, 2 * reach(face, head, level) + 1)
@@ -97,6 +133,7 @@ fn cap(drawing: Cap, to: Reach) -> Text {
 fn centered(text: Str, width: Size) -> Text {
   proved require text.size <= width
   claim result.size == width
+  claim result.bytes[(width - text.size) / 2..(width + text.size) / 2] == text.bytes
 
   spare = width - text.size
   " ".repeat(spare / 2) + text + " ".repeat(spare - spare / 2)

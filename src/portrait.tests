@@ -59,6 +59,12 @@ fn shows_pair(inside: Str, drawing: Pair) -> Bool {
   [1, 3, 5].any(gap => inside == "{drawing.left}{drawing.link.repeat(gap)}{drawing.right}".trim())
 }
 
+// The tests have a mirror of their own, so that they don't share a slip in the portrait's.
+fn reflection(text: Str) -> List<u8> {
+  (from, to) = (`()[]{}<>/\`, `)(][}{><\/`)
+  text.bytes.reversed().map(byte => if from.find(byte) is some(at) { to[at] } else { byte })
+}
+
 // Works out a face's styles from its picture alone. It panics unless both sides of the head are
 // unbroken, and each feature is there in full between them.
 fn read_styles(picture: [Text]) -> [Style; 8] {
@@ -74,12 +80,8 @@ fn read_styles(picture: [Text]) -> [Style; 8] {
     line = picture[crown + 1 + at]
     left = 6 - width - head.flares[level]
     right = line.size - 1 - left
-    side = Char(head.sides[level])
-    if Char(line[left]) != side or Char(line[right]) != mirror_image(side) {
-      panic("broken: {line}")
-    }
-
-    if line[right + 1..] != mirrored(line[..left]) { panic("lopsided: {line}") }
+    if line[left] != head.sides[level] { panic("broken: {line}") }
+    if line.bytes[right..] != reflection(line[..left + 1]) { panic("lopsided: {line}") }
     insides.push(line[left + 1..right].trim())
     outsides.push(line[..left].trim_start())
   }
@@ -138,3 +140,27 @@ test "a blink changes just the two pupils, to something that no open eyes have" 
     expect lines(face.with_style(:eyes, style), height).join("\n") != shut
   }
 }
+
+test "a tall portrait has the whole top of the hair and the bridge of the nose" {
+  face = Face { styles: [each(0..style_count); 8], width: each(0..3), eye_spacing: 0 }
+  picture = lines(face.with_style(:head, each(0..style_count)), :tall)
+  expect outline(picture[0]) == outline(art.hair[face.style(:hair)].top)
+  expect picture[5][7..16].trim() == art.noses[face.style(:nose)].bridge.trim()
+}
+
+test "the crown and the chin end at the sides of the head" (face: Face, height: Height) {
+  picture = lines(face, height)
+  head = art.heads[face.style(:head)]
+  crown = if height is :tall { 1 } else { 0 }
+  for (line, drawing, side_line, side) in [
+    (picture[crown], art.hair[face.style(:hair)].crown, picture[crown + 1], head.sides[0]),
+    (picture[height.rows - 1], head.chin, picture[height.rows - 2], head.sides[4]),
+  ] {
+    // A drawing may start with a space, to round the corner.
+    start = indent(line) - indent(drawing)
+    expect side_line[start] == side and side_line[start + 1] != side
+    expect line.size - line.trim_end().size == indent(line)
+  }
+}
+
+fn indent(line: Str) -> Int { line.size - line.trim_start().size }
