@@ -78,6 +78,9 @@ pub fn breed(favorites: [Face], mutation: Mutation, edit rng: Rng) -> Litter {
     takes_after(result.faces[slot], parent) and has_trademark(result.faces[slot], parent, favorites)
   }
 
+  // The rest of the children are shared out evenly.
+  claim every slot, child in result.faces { takes_after(child, favorites[slot % favorites.size]) }
+
   var faces = List<Face>()
   for slot in 0..litter_size {
     faces.push(heredity.child(favorites, slot % favorites.size, faces, mutation, edit rng))

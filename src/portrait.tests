@@ -141,10 +141,16 @@ test "a blink changes just the two pupils, to something that no open eyes have" 
   }
 }
 
-test "a tall portrait has the whole top of the hair and the bridge of the nose" {
+test "a tall portrait has all of the hair, and the bridge of the nose" {
   face = Face { styles: [each(0..style_count); 8], width: each(0..3), eye_spacing: 0 }
   picture = lines(face.with_style(:head, each(0..style_count)), :tall)
-  expect outline(picture[0]) == outline(art.hair[face.style(:hair)].top)
+  hair = art.hair[face.style(:hair)]
+  expect outline(picture[0]) == outline(hair.top)
+
+  // The top widens with the crown, unless it's all inside the characters that are repeated.
+  start = if hair.top[..3].is_blank() { 6 } else { indent(picture[1]) - indent(hair.crown) }
+  expect hair.top.is_blank() or indent(picture[0]) == start + indent(hair.top)
+  expect picture[2].trim().starts_with(hair.lock) and picture[5].trim().starts_with(hair.tress)
   expect picture[5][7..16].trim() == art.noses[face.style(:nose)].bridge.trim()
 }
 
