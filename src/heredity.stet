@@ -231,11 +231,7 @@ fn neighboring_styles(parent: Face, edit rng: Rng) -> [Style; feature_count] {
   claim every gene in 0..feature_count { (result[gene] - parent.styles[gene]).abs() == 1 }
 
   var styles = parent.styles
-  for gene in 0..feature_count {
-    invariant every done in 0..gene { (styles[done] - parent.styles[done]).abs() == 1 }
-
-    styles[gene] = mutated(parent.styles[gene], 1, edit rng)
-  }
+  for gene in 0..feature_count { styles[gene] = mutated(parent.styles[gene], 1, edit rng) }
 
   styles
 }
