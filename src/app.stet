@@ -47,11 +47,7 @@ pub fn App.new(seed: u64) -> App uses nothing {
   App { history: [first], rng }
 }
 
-pub fn App.current(self) -> read Generation {
-  claim result == @history[@at]
-
-  @history[@at]
-}
+pub fn App.current(self) -> read Generation { @history[@at] }
 
 pub fn App.toggle_favorite(edit self, slot: Slot) {
   // Marking a face changes no face, in any generation.
@@ -80,6 +76,8 @@ pub fn App.breed(edit self) -> Bool uses nothing {
   claim if result {
     @at == old @at + 1 and @history[..@at] == (old @history)[..@at]
   }
+
+  claim if result { @history[@at - 1] == (old self).current() }
 
   // The children are the newest generation, and start unmarked.
   claim if result {
@@ -119,6 +117,7 @@ pub fn App.breed(edit self) -> Bool uses nothing {
 pub fn App.step_back(edit self) -> Bool {
   claim result == (old @at > 0)
   claim @history == old @history and @at == if result { old @at - 1 } else { old @at }
+  claim if result { @current() == (old @history)[old @at - 1] }
   claim @mutation == old @mutation
 
   if @at == 0 { return false }
@@ -130,6 +129,7 @@ pub fn App.step_back(edit self) -> Bool {
 pub fn App.step_forward(edit self) -> Bool {
   claim result == (old @at + 1 < @history.size)
   claim @history == old @history and @at == if result { old @at + 1 } else { old @at }
+  claim if result { @current() == (old @history)[old @at + 1] }
   claim @mutation == old @mutation
 
   if @at + 1 == @history.size { return false }
