@@ -49,3 +49,11 @@ test "another seed, or none, gives other faces" with scenarios {
     expect one.all(picture => not other.has(picture))
   })
 }
+
+test "a seed that isn't a whole number is refused" with scenarios {
+  seed = each("x", "-1", "18446744073709551616")
+  scenarios.run(main.main, autostart: false, () => {
+    program = start_command("--seed={seed}", has_terminal: true)
+    expect program.wait_for_exit(1s) == 2 and program.terminal_output().contains("--seed")
+  })
+}
