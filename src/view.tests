@@ -286,6 +286,13 @@ test "any other key cancels a save, and does nothing else" {
   expect not io.exists("face-1.txt") and not player.session.has_quit()
 }
 
+test "a key with Ctrl, Alt or Shift cancels a save too, so the next number marks a face" {
+  var player = Player()
+  before = player.press("")
+  expect player.press("s" + each("\x07", "\x1bx", "\x1b3", "\x1b[Z")) == before
+  expect starred_numbers(player.press("3")) == [3] and not io.exists("face-1.txt")
+}
+
 test "a save that fails says so, and the faces stay" {
   var player = Player()
   before = player.press("")
