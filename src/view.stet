@@ -1,6 +1,6 @@
 // What the screen shows, and what each key does.
 import extra/term_ui as ui
-import extra/tui { Key, Style }
+import extra/tui { Key, Mods, Style }
 import ./album
 import ./app { App }
 import ./grid
@@ -31,15 +31,8 @@ pub fn show(edit state: State) {
 
     status_line(edit state)
     ui.intercept_keys(event => {
-      :key(key, :plain) = event else return false
-      state.notice.clear()
-      if replace(edit state.is_saving, false) {
-        finish_saving(edit state, key, grid.portrait_height(grid_rows))
-      } else {
-        handle_key(edit state, key)
-      }
-
-      true
+      :key(key, mods) = event else return false
+      press(edit state, key, mods, grid.portrait_height(grid_rows))
     })
   })
 
@@ -82,6 +75,26 @@ fn slot_for(key: Key) -> Slot? {
 
   :char(char) = key else return none
   Slot.of(Int(try char.to_digit(10)) - 1)
+}
+
+// Every key comes here. Returns false to pass it on to term_ui, which handles Ctrl-C and Ctrl-Z.
+fn press(edit state: State, key: Key, mods: Mods, height: Height) -> Bool {
+  // The save prompt lasts for one key, whichever it is, and that key gives no other command.
+  claim if old state.is_saving { not state.is_saving and identical(state.app, old state.app) }
+
+  // A plain number at the prompt saves once, and no other key ever saves.
+  claim album.save.calls.size
+    == Int(old state.is_saving and mods is :plain and slot_for(key) is not none)
+
+  if mods is not :plain { return false }
+  state.notice.clear()
+  if replace(edit state.is_saving, false) {
+    finish_saving(edit state, key, height)
+  } else {
+    handle_key(edit state, key)
+  }
+
+  true
 }
 
 fn handle_key(edit state: State, key: Key) {
