@@ -19,9 +19,9 @@ test "q quits, and the terminal is put back" {
   expect Stdout.out.contains("pick")
 }
 
-test "Ctrl-C isn't a success" {
+test "Ctrl-C isn't a success, and works at the save prompt too" {
   run_as_written()
-  Stdin.after(1s, "\x03")
+  Stdin.after(1s, each("", "s") + "\x03")
   expect main() == 130
 }
 

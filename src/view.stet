@@ -86,13 +86,10 @@ fn press(edit state: State, key: Key, mods: Mods, height: Height) -> Bool {
   claim album.save.calls.size
     == Int(old state.is_saving and mods is :plain and slot_for(key) is not none)
 
+  was_saving = replace(edit state.is_saving, false)
   if mods is not :plain { return false }
   state.notice.clear()
-  if replace(edit state.is_saving, false) {
-    finish_saving(edit state, key, height)
-  } else {
-    handle_key(edit state, key)
-  }
+  if was_saving { finish_saving(edit state, key, height) } else { handle_key(edit state, key) }
 
   true
 }
