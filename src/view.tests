@@ -165,6 +165,7 @@ test "the other keys for a command do just what its main key does" {
     ("\x1b[A", "+"),
     ("\x1b[D", "b"),
     ("\x7f", "b"),
+    ("\x08", "b"),
     ("\x1b[C", "f"),
   )
 
