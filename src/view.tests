@@ -156,18 +156,21 @@ test "whatever is pressed, each generation looks as it was left" (steps: List<St
   }
 }
 
-test "the other keys for a command do just what its main key does" {
-  (key, main_key) = each(
-    ("\r", " "),
-    ("_", "-"),
-    ("\x1b[B", "-"),
-    ("=", "+"),
-    ("\x1b[A", "+"),
-    ("\x1b[D", "b"),
-    ("\x7f", "b"),
-    ("\x08", "b"),
-    ("\x1b[C", "f"),
-  )
+// Terminals differ in what they send for a key, by their settings and their keypad's mode.
+table OtherKey | codes: List<Text>    | main_key: Str {
+  enter        | ["\r", "\x1bOM"]     | " "
+  underscore   | ["_"]                | "-"
+  down         | ["\x1b[B", "\x1bOB"] | "-"
+  equals       | ["="]                | "+"
+  up           | ["\x1b[A", "\x1bOA"] | "+"
+  left         | ["\x1b[D", "\x1bOD"] | "b"
+  backspace    | ["\x7f", "\x08"]     | "b"
+  right        | ["\x1b[C", "\x1bOC"] | "f"
+}
+
+test "the other keys for a command do just what its main key does, however they're sent" {
+  other_key = each(OtherKey.all)
+  (key, main_key) = (each(other_key.codes), other_key.main_key)
 
   // Every command has something to do in the second of three generations.
   var player = Player(), other = Player()
