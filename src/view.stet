@@ -30,9 +30,12 @@ pub fn show(edit state: State) {
     }
 
     status_line(edit state)
-    ui.intercept_keys(event => {
-      :key(key, mods) = event else return false
-      press(edit state, key, mods, grid.portrait_height(grid_rows))
+    height = grid.portrait_height(grid_rows)
+    ui.intercept_keys(event => match event {
+      // Some terminals send Backspace as Ctrl-H.
+      :key(:char('h'), :ctrl) => press(edit state, :backspace, :plain, height)
+      :key(key, mods) => press(edit state, key, mods, height)
+      else => false
     })
   })
 
