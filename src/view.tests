@@ -81,6 +81,15 @@ test "breeding with no favorite only says what to do, until the next key or for 
   expect player.state.app.current().litter == before
 }
 
+test "a notice that's given again doesn't vanish with the first" {
+  var player = Player()
+  _ = player.press(" ")
+  player.session.advance(3900ms)
+  _ = player.press(" ")
+  player.session.advance(200ms)
+  expect player.press("").contains("Pick a favorite first")
+}
+
 test "- and + make mutation tamer and wilder, and stop at the ends" {
   var player = Player()
   expect player.press("").contains("mutation: lively")
