@@ -90,6 +90,20 @@ test "a notice that's given again doesn't vanish with the first" {
   expect player.press("").contains("Pick a favorite first")
 }
 
+test "every notice stays for 4 s from its own key, whatever came before" {
+  // With one generation and no favorite, each of these gives a notice.
+  commands: List<Text> = [" ", "b", "f", "s1"]
+  var player = Player()
+  _ = player.press(each(commands))
+  player.session.advance(each(100ms, 3900ms, 5s))
+  _ = player.press("")
+  noticed = player.press(each(commands)).lines()[23]
+  player.session.advance(3900ms)
+  expect player.press("").lines()[23] == noticed and not noticed.contains("1-9 pick")
+  player.session.advance(100ms)
+  expect player.press("").contains("1-9 pick")
+}
+
 test "- and + make mutation tamer and wilder, and stop at the ends" {
   var player = Player()
   expect player.press("").contains("mutation: lively")
