@@ -13,7 +13,8 @@ const time_between_blinks = 700ms
 
 pub data State {
   app: App,
-  notice: Text = "",  // shown in place of the keys
+  notice: Text = "",   // shown in place of the keys
+  notice_id: Int = 0,  // tells a notice from an earlier one with the same words
   blinker: Slot? = none,
   is_saving: Bool = false,  // the next key says which face
 }
@@ -61,7 +62,7 @@ fn status_line(edit state: State) {
   bar(state.notice)
 
   // The timer is named after the notice, so a new notice gets its full time.
-  if ui.after(state.notice, notice_time) { state.notice.clear() }
+  if ui.after("notice {state.notice_id}", notice_time) { state.notice.clear() }
 }
 
 fn key_help(app: App) -> Text {
@@ -92,6 +93,7 @@ fn press(edit state: State, key: Key, mods: Mods, height: Height) -> Bool {
   was_saving = replace(edit state.is_saving, false)
   if mods is not :plain { return false }
   state.notice.clear()
+  state.notice_id += 1
   if was_saving { finish_saving(edit state, key, height) } else { handle_key(edit state, key) }
 
   true
