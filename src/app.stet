@@ -71,6 +71,7 @@ pub fn App.breed(edit self) -> Bool uses nothing {
   claim never panics
   claim result == (old self).current().is_favorite.has(true)
   claim if not result { identical(self, old self) }
+  claim @mutation == old @mutation
 
   // The parents and all their ancestors are kept as they were, one step back.
   claim if result {

@@ -127,7 +127,8 @@ fn finish_saving(edit state: State, key: Key, height: Height) {
   claim album.save.calls.size == Int(slot_for(key) is not none)
   claim before album.save(picture) {
     slot_for(key) is some(slot)
-      and picture == portrait.lines((old state).app.current().litter.faces[slot], height)
+      and picture
+        == portrait.lines((old state).app.current().litter.faces[slot], height, is_blinking: false)
   }
 
   claim identical(state.app, old state.app)
