@@ -2,10 +2,14 @@
 
 ## Open questions
 - What should become of later generations when you go back and then breed again? They're replaced,
-  as in an editor's undo. Until you breed, you can still step forward to them.
+  as in an editor's undo. Until you breed, you can still step forward to them. Since the old marks
+  come back too, one stray Space loses them for good, with no warning. The program could ask first,
+  or keep every litter.
 - What if the favorites are too alike to give nine different children, as a single favorite is?
   "No two alike" wins over the mutation setting, so some children get a surprise even at the tamest.
   That surprise is only a step to a neighboring style, in one feature, or in two if one won't do.
+  So with a single favorite, tame, gentle and lively all give about one surprise for each child, and
+  differ mostly in how far it goes.
 
 ## Rules that must always hold
 1. Every child takes after the faces I chose: at least half of its eight features are one
@@ -28,6 +32,8 @@
 - Generations last until the program ends. Only saved portraits outlive it.
 - A portrait is saved at the height that it has on the screen, with its eyes open. A save that fails
   says why, and the program goes on.
+- Any key but 1 to 9 cancels the save prompt, and so does a number with Alt. Ctrl-C still quits.
+- A message takes the place of the list of keys for 4 seconds, or until the next plain key.
 - Only one face blinks at a time. A face's color goes with its hair, and color is never needed to
   tell faces or favorites apart.
 - On a terminal that's too small, a message takes the place of the faces, and the keys still work.
