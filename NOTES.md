@@ -33,6 +33,7 @@
 - A portrait is saved at the height that it has on the screen, with its eyes open. A save that fails
   says why, and the program goes on.
 - Any key but 1 to 9 cancels the save prompt, and so does a number with Alt. Ctrl-C still quits.
+  A paste is ignored, as is a key that the terminal library has no name for.
 - A message takes the place of the list of keys for 4 seconds, or until the next plain key.
 - Only one face blinks at a time. A face's color goes with its hair, and color is never needed to
   tell faces or favorites apart.
