@@ -1,15 +1,7 @@
 # Notes
 
 ## Open questions
-- What should become of later generations when you go back and then breed again? They're replaced,
-  as in an editor's undo. Until you breed, you can still step forward to them. Since the old marks
-  come back too, one stray Space loses them for good, with no warning. The program could ask first,
-  or keep every litter.
-- What if the favorites are too alike to give nine different children, as a single favorite is?
-  "No two alike" wins over the mutation setting, so some children get a surprise even at the tamest.
-  That surprise is only a step to a neighboring style, in one feature, or in two if one won't do.
-  So with a single favorite, tame, gentle and lively all give about one surprise for each child, and
-  differ mostly in how far it goes.
+None.
 
 ## Rules that must always hold
 1. Every child takes after the faces I chose: at least half of its eight features are one
@@ -20,16 +12,30 @@
 4. A face's features stay on its head, and none overwrites another.
 5. Going back shows me the very same nine faces.
 6. A saved portrait is the face I asked for, and never replaces a file that I already have.
+7. No key ever loses or changes a litter. I can get back to every litter that I've seen in this run,
+   and it has the very same nine faces.
+8. Going back and then forward returns me to the litter that I left.
 
 ## Other rules
 - The first nine faces have no feature in common, and only the nine mildest styles of each. The
   other three come only by mutation.
 - Tame mutation moves to a neighboring style, and wild mutation can land on any.
 - A child may be an exact copy of a parent, but never of a sibling.
+- "No two alike" wins over the mutation setting. If the favorites are too alike to give nine
+  different children, some get a step to a neighboring style, in one feature or in two, even at the
+  tamest. So with a single favorite, tame, gentle and lively differ little.
 - Breeding with no favorite changes nothing, and says so. New children start unmarked.
-- Going back restores that generation's marks too, and leaves the mutation setting alone. Breeding
-  the same favorites again gives a new litter.
-- Generations last until the program ends. Only saved portraits outlive it.
+- Breeding from nine faces that already have children adds another litter, without asking, even from
+  the same favorites. They're numbered in the order of their birth, whichever favorites each had.
+- `[` and `]` stay among the litters of the same nine, and don't wrap. Each nine remembers which of
+  its litters I saw last, for `f`. A move with nowhere to go changes nothing, and says so.
+- Each litter keeps its own marks. Moving about changes no face, mark or mutation setting, and has no
+  effect on what's bred later, beyond choosing the parents.
+- A generation's number is its distance from the first, plus one. The status line adds the litter's
+  number only if the same nine have several, as in "Gen 2 (1/3)".
+- The status line tells of `f`, `[` and `]` whenever they'd go somewhere. If it's too long, hints are
+  shortened or dropped whole. No word is cut, nor the generation, litter number or mutation setting.
+- Litters last until the program ends. Only saved portraits outlive it.
 - A portrait is saved at the height that it has on the screen, with its eyes open. A save that fails
   says why, and the program goes on.
 - Any key but 1 to 9 cancels the save prompt, and so does a number with Alt. Ctrl-C still quits.
