@@ -1,5 +1,7 @@
 // A Session runs the view with no terminal.
+import codec
 import io
+import sha256
 import system { FakeDisk }
 import ./face { Face, Feature }
 import ./screens { cropped, pictures_of, pictures_on, starred_numbers }
@@ -148,6 +150,22 @@ test "breeding again after going back gives a new litter" {
   first_try = player.press("27 ")
   second_try = player.press("b ")
   expect second_try.contains("Gen 2") and second_try != first_try
+}
+
+// A short hash of the nine faces' features.
+fn Player.fingerprint(self) -> Text {
+  genes = @faces().map(face => "{face.styles[..]} {face.width} {face.eye_spacing}")
+  codec.hex(sha256.sha256(genes.join("\n"))[..4])
+}
+
+test "a seed and the keys breed the faces that they always have" {
+  var player = Player(seed: 7), fingerprints = List<Text>()
+  for keys in ["", "27 ", "1 ", "bb ", "5 ", "bbf+3 ", "bbff9 "] {
+    _ = player.press(keys)
+    fingerprints.push(player.fingerprint())
+  }
+
+  expect fingerprints.join(" ") == "21c66428 2f13b7bb 32de8ee8 89920753 07bf3daf 7158760a b7c0c724"
 }
 
 type Step = pick(Slot) | breed | back | forward | wilder
