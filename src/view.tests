@@ -244,6 +244,15 @@ test "breeding after going back replaces the later generations" {
   expect faces_of(player.press("b")) == faces_of(first)
 }
 
+test "a stray Space among the grandparents loses neither children nor grandchildren" {
+  var player = Player(seed: 7)
+  children = faces_of(player.press("27 1"))
+  grandchildren = faces_of(player.press(" "))
+  _ = player.press("bb ")
+  expect faces_of(player.press("[")) == children
+  expect faces_of(player.press("f")) == grandchildren
+}
+
 test "the keys work on a terminal that's too small, and the faces return when it grows" {
   var cramped = Player(), roomy = Player()
   _ = cramped.press("")
