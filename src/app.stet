@@ -24,18 +24,20 @@ pub fn Generation.favorites(self) -> List<Face> {
 // `history` has every generation whole, so going back never has to breed anything again. It goes on
 // past `at`, the one on the screen, after the user has stepped back.
 pub type App {
-  history: List<Generation>,
+  pub readonly history: List<Generation>,
   pub readonly at: Size = 0,
   pub mutation: Mutation = :lively,
   rng: Rng,
 }
   claim @at < @history.size
 
-  // Nothing changes a face in the generation on the screen or before it.
-  claim every method {
-    old @at < @history.size
-      and every i in 0..=old @at { @history[i].litter == (old @history)[i].litter }
-  }
+  claim every method { keeps_litters(old @history, @history) }
+
+// Every litter is still there, in the same place and with the same nine faces.
+pub spec fn keeps_litters(before: [Generation], after: [Generation]) -> Bool {
+  before.size <= after.size
+    and every i, generation in before { after[i].litter == generation.litter }
+}
 
 // This and `breed` use no port, such as the clock or Random, so the seed decides every face.
 pub fn App.new(seed: u64) -> App uses nothing {

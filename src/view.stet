@@ -2,7 +2,7 @@
 import extra/term_ui as ui
 import extra/tui { Key, Mods, Style }
 import ./album
-import ./app { App }
+import ./app { App, keeps_litters }
 import ./grid
 import ./litter { Slot, litter_size }
 import ./portrait { Height }
@@ -83,6 +83,9 @@ fn slot_for(key: Key) -> Slot? {
 
 // Every key comes here. Returns false to pass it on to term_ui, which handles Ctrl-C and Ctrl-Z.
 fn press(edit state: State, key: Key, mods: Mods, height: Height) -> Bool {
+  // No key ever loses or changes a litter.
+  claim keeps_litters(old state.app.history, state.app.history)
+
   // The save prompt lasts for one key, whichever it is, and that key gives no other command.
   claim if old state.is_saving { not state.is_saving and identical(state.app, old state.app) }
 
