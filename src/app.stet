@@ -21,22 +21,59 @@ pub fn Generation.favorites(self) -> List<Face> {
   chosen
 }
 
-// `history` has every generation whole, so going back never has to breed anything again. It goes on
-// past `at`, the one on the screen, after the user has stepped back.
+// A generation's place in the family tree. The links are positions in App's `history`.
+pub data Node {
+  generation: Generation,
+  parent: Size? = none,     // the nine that it was bred from
+  depth: Size = 0,          // how far it is from the first nine
+  last_seen: Size? = none,  // which of the litters bred from it was on the screen last
+}
+
+// `history` has every litter whole, in the order of birth, so moving about never has to breed
+// anything again. `at` is the one on the screen.
 pub type App {
-  pub readonly history: List<Generation>,
+  pub readonly history: List<Node>,
   pub readonly at: Size = 0,
   pub mutation: Mutation = :lively,
   rng: Rng,
 }
   claim @at < @history.size
 
+  // Every litter descends from the first nine.
+  claim every i, node in @history {
+    node.depth <= i and match node.parent {
+      some(parent) => parent < i and node.depth == @history[parent].depth + 1
+      none => i == 0
+    }
+  }
+
+  // Any nine that have children remember one of their own litters, and no others remember any.
+  claim every node in @history {
+    if node.parent is some(parent) { @history[parent].last_seen is not none }
+  }
+
+  claim every i, node in @history {
+    if node.last_seen is some(child) { child < @history.size and @history[child].parent == i }
+  }
+
+  // The litter on the screen is the one that its parents remember.
+  claim if @history[@at].parent is some(parent) { @history[parent].last_seen == @at }
+
   claim every method { keeps_litters(old @history, @history) }
 
 // Every litter is still there, in the same place and with the same nine faces.
-pub spec fn keeps_litters(before: [Generation], after: [Generation]) -> Bool {
-  before.size <= after.size
-    and every i, generation in before { after[i].litter == generation.litter }
+pub spec fn keeps_litters(before: [Node], after: [Node]) -> Bool {
+  before.size <= after.size and every i, node in before {
+    after[i].generation.litter == node.generation.litter and after[i].parent == node.parent
+  }
+}
+
+// The litter at `seen` has come on the screen. Its parents now remember it, and nothing else about
+// any litter has changed, not even a mark.
+spec fn only_notes_visit(before: [Node], after: [Node], seen: Size) -> Bool {
+  before.size <= after.size and seen < after.size and every i, node in before {
+    after[i] == if after[seen].parent == i { Node { ..node, last_seen: seen } } else { node }
+  }
 }
 
 // This and `breed` use no port, such as the clock or Random, so the seed decides every face.
@@ -46,45 +83,48 @@ pub fn App.new(seed: u64) -> App uses nothing {
 
   var rng = random.new(seed)
   first = Generation { litter: litter.strangers(edit rng) }
-  App { history: [first], rng }
+  App { history: [Node { generation: first }], rng }
 }
 
-pub fn App.current(self) -> read Generation { @history[@at] }
+pub fn App.current(self) -> read Generation { @history[@at].generation }
+
+pub fn App.generation_number(self) -> Int { @history[@at].depth + 1 }
 
 pub fn App.toggle_favorite(edit self, slot: Slot) {
-  // Marking a face changes no face, in any generation.
+  // Marking a face changes no face in any litter, and nothing about where a move goes.
   claim @at == old @at and @history.size == (old @history).size
-  claim every i, generation in @history { generation.litter == (old @history)[i].litter }
+  claim every i, node in @history {
+    node.generation.litter == (old @history)[i].generation.litter
+      and node.last_seen == (old @history)[i].last_seen
+  }
 
   // Just that one mark changes.
-  claim every i, generation in @history {
+  claim every i, node in @history {
     every other in 0..litter_size {
-      (generation.is_favorite[other] != (old @history)[i].is_favorite[other])
+      (node.generation.is_favorite[other] != (old @history)[i].generation.is_favorite[other])
         == (i == @at and other == slot)
     }
   }
 
-  @history[@at].is_favorite[slot] = not @history[@at].is_favorite[slot]
+  edit marks = @history[@at].generation.is_favorite
+  marks[slot] = not marks[slot]
 }
 
-// Returns false if there's no favorite to breed from. The children replace any generations that the
-// user had stepped back from.
+// Adds a litter and shows it. Returns false if there's no favorite to breed from.
 pub fn App.breed(edit self) -> Bool uses nothing {
   claim never panics
   claim result == (old self).current().is_favorite.has(true)
   claim if not result { identical(self, old self) }
   claim @mutation == old @mutation
 
-  // The parents and all their ancestors are kept as they were, one step back.
+  // Every earlier litter is kept as it was, and the parents are one step back.
   claim if result {
-    @at == old @at + 1 and @history[..@at] == (old @history)[..@at]
+    only_notes_visit(old @history, @history, @at) and @history[@at].parent == old @at
   }
 
-  claim if result { @history[@at - 1] == (old self).current() }
-
-  // The children are the newest generation, and start unmarked.
+  // The children are the one new litter, and start unmarked.
   claim if result {
-    @history.size == @at + 1 and not @current().is_favorite.has(true)
+    @at == (old @history).size and @history.size == @at + 1 and not @current().is_favorite.has(true)
   }
 
   // Each face that was marked has a child of its own, which shows what sets that face apart.
@@ -110,32 +150,77 @@ pub fn App.breed(edit self) -> Bool uses nothing {
   favorites = @current().favorites()
   if favorites.is_empty() { return false }
   children = litter.breed(favorites, @mutation, edit @rng)
-  @history.truncate(@at + 1)
-  @history.push(Generation { litter: children })
-  @at += 1
+  (parent, born) = (@at, @history.size)
+  depth = @history[parent].depth + 1
+  @history.push(Node { generation: Generation { litter: children }, parent, depth })
+  @history[parent].last_seen = born
+  @at = born
   true
 }
 
-// Returns false at the first generation.
-pub fn App.step_back(edit self) -> Bool {
-  claim result == (old @at > 0)
-  claim @history == old @history and @at == if result { old @at - 1 } else { old @at }
-  claim if result { @current() == (old @history)[old @at - 1] }
-  claim @mutation == old @mutation
+// `older` and `newer` go between the litters that were bred from the same nine.
+pub type Move = back | forward | older | newer
 
-  if @at == 0 { return false }
-  @at -= 1
-  true
+// Whether the litter at `i` was bred from the same nine as the one on the screen.
+spec fn App.is_sibling(self, i: Int) -> Bool {
+  0 <= i < @history.size and @history[i].parent == @history[@at].parent
 }
 
-// Returns false at the newest generation.
-pub fn App.step_forward(edit self) -> Bool {
-  claim result == (old @at + 1 < @history.size)
-  claim @history == old @history and @at == if result { old @at + 1 } else { old @at }
-  claim if result { @current() == (old @history)[old @at + 1] }
-  claim @mutation == old @mutation
+// Returns the litter that a move would show, or none if it has nowhere to go.
+pub fn App.destination(self, move: Move) -> Size? {
+  claim if result is some(to) { to < @history.size }
+  claim if move is :back {
+    result == @history[@at].parent and (result is none) == (@at == 0)
+  }
 
-  if @at + 1 == @history.size { return false }
-  @at += 1
+  claim if move is :forward {
+    result == @history[@at].last_seen
+      and (result is none) == every node in @history { node.parent != @at }
+  }
+
+  // These reach the very next of the same nine's litters, and don't wrap.
+  claim if move is :older {
+    match result {
+      some(to) => to < @at and @is_sibling(to) and every i in to + 1..@at { not @is_sibling(i) }
+      none => every i in 0..@at { not @is_sibling(i) }
+    }
+  }
+
+  claim if move is :newer {
+    match result {
+      some(to) => to > @at and @is_sibling(to) and every i in @at + 1..to { not @is_sibling(i) }
+      none => every i in @at + 1..@history.size { not @is_sibling(i) }
+    }
+  }
+
+  here = @history[@at]
+  match move {
+    :back => here.parent
+    :forward => here.last_seen
+    :older => try @history[..@at].find_last_where(node => node.parent == here.parent)
+    :newer => @at + 1 + try @history[@at + 1..].find_where(node => node.parent == here.parent)
+  }
+}
+
+// Returns false if the move has nowhere to go.
+pub fn App.go(edit self, move: Move) -> Bool {
+  claim if result {
+    (old self).destination(move) == @at
+  } else {
+    (old self).destination(move) is none
+  }
+
+  claim if not result { identical(self, old self) }
+
+  // Moving changes no face, mark or setting, and not the numbers that later litters are bred by.
+  claim @history.size == (old @history).size and only_notes_visit(old @history, @history, @at)
+  claim @mutation == old @mutation and identical(@rng, old @rng)
+
+  // Going back and then forward returns to the litter that was left.
+  claim if result and move is :back { @destination(:forward) == old @at }
+
+  to = @destination(move) else return false
+  if @history[to].parent is some(parent) { @history[parent].last_seen = to }
+  @at = to
   true
 }

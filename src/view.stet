@@ -67,7 +67,7 @@ fn status_line(edit state: State) {
 
 fn key_help(app: App) -> Text {
   mutation = "-/+ mutation: {app.mutation.name}"
-  "Gen {app.at + 1}  1-9 pick  space breed  {mutation}  b back  s save  q quit"
+  "Gen {app.generation_number()}  1-9 pick  space breed  {mutation}  b back  s save  q quit"
 }
 
 fn bar(text: Str) { ui.label(" {text}", style: Style { reverse: true }) }
@@ -110,14 +110,16 @@ fn handle_key(edit state: State, key: Key) {
     }
     :char('-') | :char('_') | :down => state.app.mutation = state.app.mutation.tamer()
     :char('+') | :char('=') | :up => state.app.mutation = state.app.mutation.wilder()
-    :char('b') | :left | :backspace => state.notice = if state.app.step_back() {
-      "Back at generation {state.app.at + 1}. Press f to go forward again, or breed anew from here."
+    :char('b') | :left | :backspace => state.notice = if state.app.go(:back) {
+      "Back at generation {state.app.generation_number()}. Press f to go forward again, or breed anew from here."
     } else {
       "This is the first generation."
     }
-    :char('f') | :right => if not state.app.step_forward() {
-      state.notice = "This is the newest generation."
+    :char('f') | :right => if not state.app.go(:forward) {
+      state.notice = "This is the newest generation of its line."
     }
+    :char('[') => if not state.app.go(:older) { state.notice = "There's no older litter here." }
+    :char(']') => if not state.app.go(:newer) { state.notice = "There's no newer litter here." }
     :char('s') => state.is_saving = true
     :char('q') => ui.quit()
     else => {}

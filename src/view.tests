@@ -94,7 +94,7 @@ test "a notice that's given again doesn't vanish with the first" {
 
 test "every notice stays for 4 s from its own key, whatever came before" {
   // With one generation and no favorite, each of these gives a notice.
-  commands: List<Text> = [" ", "b", "f", "s1"]
+  commands: List<Text> = [" ", "b", "f", "[", "]", "s1"]
   var player = Player()
   _ = player.press(each(commands))
   player.session.advance(each(100ms, 3900ms, 5s))
@@ -235,7 +235,7 @@ test "going back and forward leaves the mutation setting alone" {
   expect player.press("+f").contains("Gen 2  1-9 pick  space breed  -/+ mutation: feral")
 }
 
-test "breeding after going back replaces the later generations" {
+test "a litter that's bred after going back has no children, and the same parents" {
   var player = Player()
   first = player.press("27")
   second = player.press(" 4 5 bbb ")
