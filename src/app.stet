@@ -224,3 +224,16 @@ pub fn App.go(edit self, move: Move) -> Bool {
   @at = to
   true
 }
+
+// Returns which of the same nine's litters is on the screen, from 1, and how many there are.
+pub fn App.birth_order(self) -> (Int, Int) {
+  claim 1 <= result.0 <= result.1
+
+  // The numbers run out just where the moves between those litters do.
+  claim (result.0 == 1) == (@destination(:older) is none)
+  claim (result.0 == result.1) == (@destination(:newer) is none)
+
+  parent = @history[@at].parent
+  number = @history[..@at].count(node => node.parent == parent) + 1
+  (number, number + @history[@at + 1..].count(node => node.parent == parent))
+}

@@ -67,7 +67,13 @@ fn status_line(edit state: State) {
 
 fn key_help(app: App) -> Text {
   mutation = "-/+ mutation: {app.mutation.name}"
-  "Gen {app.generation_number()}  1-9 pick  space breed  {mutation}  b back  s save  q quit"
+  "{place(app)}  1-9 pick  space breed  {mutation}  b back  s save  q quit"
+}
+
+fn place(app: App) -> Text {
+  generation = "Gen {app.generation_number()}"
+  (number, count) = app.birth_order()
+  if count == 1 { generation } else { "{generation} ({number}/{count})" }
 }
 
 fn bar(text: Str) { ui.label(" {text}", style: Style { reverse: true }) }

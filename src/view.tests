@@ -253,6 +253,72 @@ test "a stray Space among the grandparents loses neither children nor grandchild
   expect faces_of(player.press("f")) == grandchildren
 }
 
+fn status_of(screen: Str) -> Text { screen.lines().last() else panic("the screen is empty") }
+
+// Types the keys, and expects these faces and marks, at this place in the family.
+fn Player.expect_at(edit self, keys: Str, faces: Str, place: Str) {
+  screen = @press(keys + "0")  // That key only clears any notice.
+  expect faces_of(screen) == faces and status_of(screen).starts_with(" {place}  ")
+}
+
+// Types a key, and expects it to change nothing, and say this.
+fn Player.expect_refusal(edit self, key: Str, words: Str) {
+  before = @press("0")
+  screen = @press(key)
+  expect faces_of(screen) == faces_of(before) and status_of(screen).contains(words)
+  expect @press("0") == before
+}
+
+test "a lone litter has no number, and [ and ] say that there's no other" {
+  var player = Player(seed: 7)
+  (keys, place) = each(("", "Gen 1"), ("27 ", "Gen 2"))
+  faces = faces_of(player.press(keys))
+  player.expect_refusal("[", "no older litter")
+  player.expect_refusal("]", "no newer litter")
+  player.expect_at("", faces, place)
+}
+
+test "a walk around a family with three litters from the first nine" {
+  var player = Player(seed: 7)
+  first = faces_of(player.press("27"))
+  a = faces_of(player.press(" 1"))
+  a1 = faces_of(player.press(" "))
+  unmarked_b = faces_of(player.press("bb "))
+  expect unmarked_b.count("★") == 0 and starred_numbers(a + "\nstatus") == [1]
+  player.expect_at("", unmarked_b, "Gen 2 (2/2)")
+  player.expect_at("[", a, "Gen 2 (1/2)")
+  player.expect_at("f", a1, "Gen 3")
+
+  // f goes to the litter that was seen last, and not to the newest.
+  player.expect_at("bbf", a, "Gen 2 (1/2)")
+  player.expect_at("]", unmarked_b, "Gen 2 (2/2)")
+  player.expect_refusal("]", "no newer litter")
+  player.expect_refusal("f", "newest generation")
+
+  // Cousins are out of reach, and each nine remembers its own children.
+  b = faces_of(player.press("5"))
+  b1 = faces_of(player.press(" "))
+  player.expect_refusal("[", "no older litter")
+  player.expect_at("", b1, "Gen 3")
+  player.expect_at("b[f", a1, "Gen 3")
+  player.expect_at("b]f", b1, "Gen 3")
+
+  // Litters are numbered together, whichever favorites they came from.
+  player.expect_at("b[b", first, "Gen 1")
+  expect starred_numbers(player.press("")) == [2, 7] and player.press("27").count("★") == 0
+  player.expect_refusal(" ", "Pick a favorite first")
+  player.expect_at("f", a, "Gen 2 (1/2)")
+  c = faces_of(player.press("b9 "))
+  player.expect_at("", c, "Gen 2 (3/3)")
+  player.expect_at("[", b, "Gen 2 (2/3)")
+
+  // At the save prompt, [ only cancels.
+  player.expect_at("s[", b, "Gen 2 (2/3)")
+  expect not io.exists("face-1.txt")
+  player.expect_at("[s3", a, "Gen 2 (1/3)")
+  expect cropped(saved_lines("face-1.txt")) == pictures_on(player.press(""))[2]
+}
+
 test "the keys work on a terminal that's too small, and the faces return when it grows" {
   var cramped = Player(), roomy = Player()
   _ = cramped.press("")
