@@ -168,33 +168,102 @@ test "a seed and the keys breed the faces that they always have" {
   expect fingerprints.join(" ") == "21c66428 2f13b7bb 32de8ee8 89920753 07bf3daf 7158760a b7c0c724"
 }
 
-type Step = pick(Slot) | breed | back | forward | wilder
+type Step = pick(Slot) | breed | breed_again | back | forward | older | newer | wilder
 
-test "whatever is pressed, each generation looks as it was left" (steps: List<Step>) {
-  var player = Player(), behind = List<Text>(), ahead = List<Text>()
-  var shown = faces_of(player.press(""))
-  for step in steps.first_items(40) {
-    match step {
-      :pick(slot) => shown = faces_of(player.press("{slot + 1}"))
-      :wilder => _ = player.press("+")
-      :breed => if shown.contains("★") {
-        behind.push(replace(edit shown, faces_of(player.press(" "))))
-        ahead.clear()
-      } else {
-        _ = player.press(" ")
-      }
-      :back => {
-        _ = player.press("b")
-        if behind.pop() is some(earlier) { ahead.push(replace(edit shown, earlier)) }
-      }
-      :forward => {
-        _ = player.press("f")
-        if ahead.pop() is some(later) { behind.push(replace(edit shown, later)) }
+// What a player would write down about nine faces. Litters are counted from 1.
+type Seen { faces: Text, litters: Int = 0, last_seen: Int = 0 }
+
+// A model of the family. A litter's path is its ancestors' numbers and then its own.
+type Family { seen: Map<List<Int>, Seen>, path: List<Int> = [] }
+
+fn Family.at(self, path: [Int]) -> edit Seen { @seen.get(path) else panic("nobody is at {path}") }
+fn Family.here(self) -> read Seen { @at(@path) }
+fn Family.parents(self) -> read Seen { @at(@path[..@path.size - 1]) }
+
+// Goes to one of the litters of the nine that are here.
+fn Family.enter(edit self, number: Int) {
+  @at(copy @path).last_seen = number
+  @path.push(number)
+}
+
+fn Family.step_aside(edit self, by: Int) {
+  number = (@path.last() else return) + by
+  if not 1 <= number <= @parents().litters { return }
+  _ = @path.pop()
+  @enter(number)
+}
+
+fn Family.place(self) -> Text {
+  number = @path.last() else return "Gen 1"
+  count = @parents().litters
+  "Gen {@path.size + 1}" + if count > 1 { " ({number}/{count})" } else { "" }
+}
+
+// Takes the step in both the program and the model.
+fn take_step(edit player: Player, edit family: Family, step: Step) {
+  match step {
+    :pick(slot) => family.at(copy family.path).faces = faces_of(player.press("{slot + 1}"))
+    :wilder => _ = player.press("+")
+    :breed => {
+      faces = faces_of(player.press(" "))
+      if family.here().faces.contains("★") {
+        family.at(copy family.path).litters += 1
+        family.enter(family.here().litters)
+        family.seen[family.path] = Seen { faces }
       }
     }
-
-    expect faces_of(player.press("")) == shown
+    :breed_again => for part in [Step.back, Step.breed] {
+      take_step(edit player, edit family, part)
+    }
+    :back => {
+      _ = player.press("b")
+      _ = family.path.pop()
+    }
+    :forward => {
+      _ = player.press("f")
+      if family.here().litters > 0 { family.enter(family.here().last_seen) }
+    }
+    :older => {
+      _ = player.press("[")
+      family.step_aside(-1)
+    }
+    :newer => {
+      _ = player.press("]")
+      family.step_aside(1)
+    }
   }
+
+  player.expect_at("", family.here().faces, family.place())
+}
+
+test "whatever is pressed, each litter can be reached, and looks as it was left" (
+  steps: List<Step>,
+) {
+  var player = Player()
+  var family = Family {
+    seen: Map.of_pairs([(List<Int>(), Seen { faces: faces_of(player.press("")) })]),
+  }
+
+  // Start with cousins, since few random walks would breed any.
+  opening: List<Step> = [:pick(0), :breed, :pick(1), :breed, :back, :breed_again, :pick(2), :breed]
+  for step in opening + steps.first_items(40) { take_step(edit player, edit family, step) }
+
+  for path, seen in family.seen {
+    var keys = "b".repeat(family.path.size)
+    for depth, number in path {
+      keys += "f" + "[".repeat(family.at(path[..depth]).litters - 1) + "]".repeat(number - 1)
+    }
+
+    family.path = path
+    player.expect_at(keys, seen.faces, family.place())
+  }
+}
+
+test "moving about has no effect on what's bred from the same parents" {
+  var direct = Player(), wanderer = Player()
+  _ = direct.press("27 1 bb ")
+  _ = wanderer.press("27 1 bb " + each("[]", "[fb]", "b[]ff", "[ffbb]f]]"))
+  expect wanderer.press("3 ") == direct.press("3 ")
 }
 
 // Terminals differ in what they send for a key, by their settings and their keypad's mode.
