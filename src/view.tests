@@ -495,3 +495,23 @@ test "every key is listed on the narrowest terminal" {
   var player = Player((77, 22))
   expect player.press("").contains("s save  q quit")
 }
+
+test "the status line tells of f when there are children to go to" {
+  var player = Player()
+  expect status_of(player.press("27 b0")).words().has("f")
+}
+
+test "no word is cut at generation 1000 on the narrowest terminal" {
+  var player = Player((77, 22), seed: 7)
+  elder = pictures_on(player.press("1 ".repeat(999)))
+  expect not status_of(player.press("b")).contains("…")
+
+  screen = player.press(" ")
+  status = status_of(screen).trim_end()
+  expect status.starts_with(" Gen 1000 (2/2)  ") and status.ends_with("  q quit")
+  expect status.words().has("lively") and status.words().has("[") and pictures_on(screen) != elder
+
+  earlier = player.press("[")
+  expect pictures_on(earlier) == elder and earlier.count("★") == 0
+  expect status_of(earlier).starts_with(" Gen 1000 (1/2)  ")
+}
