@@ -515,3 +515,58 @@ test "no word is cut at generation 1000 on the narrowest terminal" {
   expect pictures_on(earlier) == elder and earlier.count("★") == 0
   expect status_of(earlier).starts_with(" Gen 1000 (1/2)  ")
 }
+
+// A player at this generation, on a litter that has so many older and newer ones beside it.
+fn player_at(generation: Int, older: Int, newer: Int, has_children: Bool) -> Player {
+  var player = Player()
+  edit app = player.state.app
+  for _ in 1..generation {
+    app.toggle_favorite(0)
+    expect app.breed()
+  }
+
+  for _ in 0..older + newer { expect app.go(:back) and app.breed() }
+  for _ in 0..newer { expect app.go(:older) }
+  if has_children {
+    app.toggle_favorite(0)
+    expect app.breed() and app.go(:back)
+    app.toggle_favorite(0)
+  }
+
+  player
+}
+
+fn Player.status_at(edit self, columns: Int) -> Text {
+  @session.resize((columns, 2))
+  status_of(@press("")).trim_end()
+}
+
+test "at any width, the status line has whole words, and what matters most while that fits" {
+  (generation, older, newer) =
+    each((1, 0, 0), (2, 0, 0), (2, 1, 0), (2, 0, 1), (2, 1, 1), (100, 9, 2), (1000, 1, 1))
+  has_children = each(false, true)
+  var player = player_at(generation, older, newer, has_children)
+  player.state.app.mutation = each(:tame, :lively)
+
+  // After these comes the list of keys, a message or the save prompt.
+  keys = each("", " ", "s1", "s", if has_children { "fb" } else { "f" })
+  _ = player.press(keys)
+
+  count = older + newer + 1
+  place = "Gen {generation}" + if count > 1 { " ({older + 1}/{count})" } else { "" }
+  var vital: List<Text> = [place, player.state.app.mutation.name]
+  if has_children { vital.push("f") }
+  if older > 0 { vital.push("[") }
+  if newer > 0 { vital.push("]") }
+
+  roomy = player.status_at(200)
+  notice = player.state.notice
+  for columns in 1..120 {
+    status = player.status_at(columns)
+    expect status.words().all(word => roomy.words().has(word) or word == "move")
+    if keys == "s" { continue }  // Every other key only cancels the prompt.
+    if columns >= 77 or (notice.is_empty() and columns >= 32) {
+      expect vital.all(words => "{status} ".contains(" {words} ")) and status.contains(notice)
+    }
+  }
+}
