@@ -6,6 +6,7 @@ import ./app { App, keeps_litters }
 import ./grid
 import ./litter { Slot, litter_size }
 import ./portrait { Height }
+import ./status
 
 const notice_time = 4s
 const blink_time = 150ms
@@ -13,7 +14,7 @@ const time_between_blinks = 700ms
 
 pub data State {
   app: App,
-  notice: Text = "",   // shown in place of the keys
+  notice: Text = "",   // shown in place of most keys
   notice_id: Int = 0,  // tells a notice from an earlier one with the same words
   blinker: Slot? = none,
   is_saving: Bool = false,  // the next key says which face
@@ -30,7 +31,7 @@ pub fn show(edit state: State) {
       ui.canvas((edit frame) => grid.paint(edit frame, state.app.current(), state.blinker))
     }
 
-    status_line(edit state)
+    status_line(edit state, columns)
     height = grid.portrait_height(grid_rows)
     ui.intercept_keys(event => match event {
       // Some terminals send Backspace as Ctrl-H.
@@ -53,30 +54,16 @@ fn blink(edit state: State) {
   }
 }
 
-fn status_line(edit state: State) {
-  if state.is_saving {
-    return bar("Save which face? Press 1 to 9, or any other key to cancel.")
-  }
-
-  if state.notice.is_empty() { return bar(key_help(state.app)) }
-  bar(state.notice)
+fn status_line(edit state: State, columns: Int) {
+  if state.is_saving { return bar(status.save_prompt(columns)) }
+  if state.notice.is_empty() { return bar(status.keys(state.app, columns)) }
+  bar(status.notice(state.app, state.notice, columns))
 
   // The timer is named after the notice, so a new notice gets its full time.
   if ui.after("notice {state.notice_id}", notice_time) { state.notice.clear() }
 }
 
-fn key_help(app: App) -> Text {
-  mutation = "-/+ mutation: {app.mutation.name}"
-  "{place(app)}  1-9 pick  space breed  {mutation}  b back  s save  q quit"
-}
-
-fn place(app: App) -> Text {
-  generation = "Gen {app.generation_number()}"
-  (number, count) = app.birth_order()
-  if count == 1 { generation } else { "{generation} ({number}/{count})" }
-}
-
-fn bar(text: Str) { ui.label(" {text}", style: Style { reverse: true }) }
+fn bar(text: Str) { ui.label(text, style: Style { reverse: true }) }
 
 fn slot_for(key: Key) -> Slot? {
   claim every slot in 0..litter_size {
@@ -116,10 +103,8 @@ fn handle_key(edit state: State, key: Key) {
     }
     :char('-') | :char('_') | :down => state.app.mutation = state.app.mutation.tamer()
     :char('+') | :char('=') | :up => state.app.mutation = state.app.mutation.wilder()
-    :char('b') | :left | :backspace => state.notice = if state.app.go(:back) {
-      "Back at generation {state.app.generation_number()}. Press f to go forward again, or breed anew from here."
-    } else {
-      "This is the first generation."
+    :char('b') | :left | :backspace => if not state.app.go(:back) {
+      state.notice = "This is the first generation."
     }
     :char('f') | :right => if not state.app.go(:forward) {
       state.notice = "This is the newest generation of its line."

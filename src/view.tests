@@ -300,7 +300,7 @@ test "a key that has no command changes nothing" {
 test "going back and forward leaves the mutation setting alone" {
   var player = Player()
   _ = player.press("-1 ++")
-  expect player.press("b0").contains("Gen 1  1-9 pick  space breed  -/+ mutation: wild")
+  expect player.press("b0").contains("Gen 1  1-9 pick  space breed  -/+ wild  b back  f forward")
   expect player.press("+f").contains("Gen 2  1-9 pick  space breed  -/+ mutation: feral")
 }
 
@@ -322,7 +322,7 @@ test "a stray Space among the grandparents loses neither children nor grandchild
   expect faces_of(player.press("f")) == grandchildren
 }
 
-fn status_of(screen: Str) -> Text { screen.lines().last() else panic("the screen is empty") }
+fn status_of(screen: Str) -> Text { screen.cut_last('\n').1 else panic("there's only one row") }
 
 // Types the keys, and expects these faces and marks, at this place in the family.
 fn Player.expect_at(edit self, keys: Str, faces: Str, place: Str) {
@@ -507,9 +507,9 @@ test "no word is cut at generation 1000 on the narrowest terminal" {
   expect not status_of(player.press("b")).contains("…")
 
   screen = player.press(" ")
-  status = status_of(screen).trim_end()
-  expect status.starts_with(" Gen 1000 (2/2)  ") and status.ends_with("  q quit")
-  expect status.words().has("lively") and status.words().has("[") and pictures_on(screen) != elder
+  line = status_of(screen).trim_end()
+  expect line.starts_with(" Gen 1000 (2/2)  ") and line.ends_with("  q quit")
+  expect line.words().has("lively") and line.words().has("[") and pictures_on(screen) != elder
 
   earlier = player.press("[")
   expect pictures_on(earlier) == elder and earlier.count("★") == 0
@@ -562,11 +562,36 @@ test "at any width, the status line has whole words, and what matters most while
   roomy = player.status_at(200)
   notice = player.state.notice
   for columns in 1..120 {
-    status = player.status_at(columns)
-    expect status.words().all(word => roomy.words().has(word) or word == "move")
+    line = player.status_at(columns)
+    expect line.words().all(word => roomy.words().has(word) or word == "move")
     if keys == "s" { continue }  // Every other key only cancels the prompt.
     if columns >= 77 or (notice.is_empty() and columns >= 32) {
-      expect vital.all(words => "{status} ".contains(" {words} ")) and status.contains(notice)
+      expect vital.all(words => "{line} ".contains(" {words} ")) and line.contains(notice)
     }
   }
+}
+
+test "hints are shortened before any is dropped" {
+  var player = player_at(2, 1, 1, has_children: true)
+  (columns, hints) = each(
+    (
+      120,
+      "1-9 pick  space breed  -/+ mutation: lively  b back  f forward  [ older  ] newer  s save  q quit",
+    ),
+    (100, "1-9 pick  space breed  -/+ lively  b back  f forward  [ older  ] newer  s save  q quit"),
+    (77, "1-9 pick  space breed  -/+ lively  b f [ ] move  s save  q quit"),
+    (76, "space breed  -/+ lively  b f [ ] move  s save  q quit"),
+    (60, "-/+ lively  b f [ ] move  q quit"),
+    (40, "lively  f [ ]"),
+  )
+
+  expect player.status_at(columns) == " Gen 2 (2/3)  {hints}"
+}
+
+test "a long message stays whole, with the keys that go somewhere" {
+  var player = player_at(2, 1, 1, has_children: true)
+  message = "Not saved: " + "why ".repeat(14) + "not"
+  player.state.notice = message
+  expect player.status_at(78) == " {message}  f [ ]"
+  expect player.status_at(71) == " {message}"
 }

@@ -1,0 +1,68 @@
+// Words the status line so that it fits. Each kind of line has versions, from fullest to briefest.
+import ./app { App, Move }
+
+// The generation, the mutation setting and the list of keys.
+pub fn keys(app: App, columns: Int) -> Text {
+  (here, mutation) = (place(app), app.mutation.name)
+  moves = moves_to_tell_of(app)
+  hints = hints_for([Move.back] + moves)
+  one_hint = keys_for([Move.back] + moves) + " move"
+  fit(columns, [
+    [here, "1-9 pick", "space breed", "-/+ mutation: {mutation}", hints, "s save", "q quit"],
+    [here, "1-9 pick", "space breed", "-/+ {mutation}", hints, "s save", "q quit"],
+    [here, "1-9 pick", "space breed", "-/+ {mutation}", one_hint, "s save", "q quit"],
+    [here, "space breed", "-/+ {mutation}", one_hint, "s save", "q quit"],
+    [here, "-/+ {mutation}", one_hint, "q quit"],
+    [here, mutation, keys_for(moves)],
+  ])
+}
+
+// A message in place of most of the keys.
+pub fn notice(app: App, message: Str, columns: Int) -> Text {
+  (here, mutation) = (place(app), app.mutation.name)
+  moves = moves_to_tell_of(app)
+  fit(columns, [
+    [here, message, "-/+ {mutation}", hints_for(moves)],
+    [here, message, mutation, keys_for(moves)],
+    [message, keys_for(moves)],
+  ])
+}
+
+// This tells of no move, since those keys only cancel it.
+pub fn save_prompt(columns: Int) -> Text {
+  fit(columns, [["Save which face? Press 1 to 9, or any other key to cancel."]])
+}
+
+fn place(app: App) -> Text {
+  generation = "Gen {app.generation_number()}"
+  (number, count) = app.birth_order()
+  if count == 1 { generation } else { "{generation} ({number}/{count})" }
+}
+
+// Those of f, [ and ] that would go somewhere.
+fn moves_to_tell_of(app: App) -> List<Move> {
+  [Move.forward, Move.older, Move.newer].filter(move => app.destination(move) is not none)
+}
+
+table key_for(move: Move) -> Str {
+  :back    => "b"
+  :forward => "f"
+  :older   => "["
+  :newer   => "]"
+}
+
+fn keys_for(moves: [Move]) -> Text { moves.map(move => key_for(move)).join(" ") }
+
+fn hints_for(moves: [Move]) -> Text { moves.map(move => "{key_for(move)} {move.name}").join("  ") }
+
+// Returns the first version that fits. If none does, the last loses whole words from its end.
+fn fit(columns: Int, versions: [List<Text>]) -> Text {
+  var line = ""
+  for parts in versions {
+    line = " " + parts.filter(part => not part.is_empty()).join("  ")
+    if line.size <= columns { return line }
+  }
+
+  (whole_words, _) = line.first_bytes(columns + 1).cut_last(' ')
+  whole_words
+}
