@@ -1,6 +1,6 @@
 // Types into the built program, PROGRAM, on a terminal of its own, and checks what it draws.
 //
-// Keep this to starting, a key or two and quitting. Test whole screens with a ui.Session.
+// Keep this to starting, a few keys, a long family and quitting. Test screens with a ui.Session.
 import exec
 import io
 import net
@@ -39,6 +39,10 @@ fn main() {
   for line in saved.lines() { wait_for(terminal, edit screen, line.trim()) }
   terminal.add("b".bytes)
   wait_for(terminal, edit screen, "★")
+  terminal.add(" ".bytes)
+  wait_for(terminal, edit screen, "Gen 2 (2/2)")
+  terminal.add(("1 ".repeat(998) + "b [").bytes)
+  wait_for(terminal, edit screen, "Gen 1000 (1/2)")
   terminal.add("q".bytes)
 
   // Read to the end, since it can't end while the terminal's buffer is full.
