@@ -35,12 +35,15 @@ None.
   number only if the same nine have several, as in "Gen 2 (1/3)".
 - The status line tells of `f`, `[` and `]` whenever they'd go somewhere. If it's too long, hints are
   shortened or dropped whole. No word is cut, nor the generation, litter number or mutation setting.
+  A terminal that's too narrow even for those loses whole words from the end.
 - Litters last until the program ends. Only saved portraits outlive it.
 - A portrait is saved at the height that it has on the screen, with its eyes open. A save that fails
   says why, and the program goes on.
 - Any key but 1 to 9 cancels the save prompt, and so does a number with Alt. Ctrl-C still quits.
   A paste is ignored, as is a key that the terminal library has no name for.
-- A message takes the place of the list of keys for 4 seconds, or until the next plain key.
+- A message takes the place of the hints, apart from those for `-/+`, `f`, `[` and `]`, for 4 seconds
+  or until the next plain key. If it's too long to fit beside the generation and the mutation
+  setting, as a failed save's may be, it takes their place too. The save prompt has the whole line.
 - Only one face blinks at a time. A face's color goes with its hair, and color is never needed to
   tell faces or favorites apart.
 - On a terminal that's too small, a message takes the place of the faces, and the keys still work.
