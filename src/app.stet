@@ -212,6 +212,9 @@ pub fn App.go(edit self, move: Move) -> Bool {
 
   claim if not result { identical(self, old self) }
 
+  // The litter is shown with the faces and marks that it was left with.
+  claim @current() == (old @history)[@at].generation
+
   // Moving changes no face, mark or setting, and not the numbers that later litters are bred by.
   claim @history.size == (old @history).size and only_notes_visit(old @history, @history, @at)
   claim @mutation == old @mutation and identical(@rng, old @rng)
