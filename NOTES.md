@@ -15,6 +15,13 @@ None.
 7. No key ever loses or changes a litter. I can get back to every litter that I've seen in this run,
    and it has the very same nine faces.
 8. Going back and then forward returns me to the litter that I left.
+9. A kept face stays in its place, the very same face, until I drop it, however the program ends.
+   Two runs in one folder never undo each other's keeps or drops.
+10. A litter's parents are exactly the faces starred for that nine, kept or not, and every one
+    contributes. A star never passes to the next face in the same place.
+11. Nothing that I do with the gallery loses or changes a litter.
+12. `d` never drops a face other than the one that I see.
+13. A stored gallery that's damaged or unreadable is left untouched.
 
 ## Other rules
 - The first nine faces have no feature in common, and only the nine mildest styles of each. The
@@ -24,7 +31,10 @@ None.
 - "No two alike" wins over the mutation setting. If the favorites are too alike to give nine
   different children, some get a step to a neighboring style, in one feature or in two, even at the
   tamest. So with a single favorite, tame, gentle and lively differ little.
-- Breeding with no favorite changes nothing, and says so. New children start unmarked.
+- Breeding with no favorite, or with more than nine, changes nothing, and says so. New children start
+  unmarked, and with no kept face starred.
+- Favorites with the same eight features count as one, and the nine's own face is the one that
+  breeds. Their own favorites lead the first children, and kept faces follow in order of place.
 - Breeding from nine faces that already have children adds another litter, without asking, even from
   the same favorites. They're numbered in the order of their birth, whichever favorites each had.
 - `[` and `]` stay among the litters of the same nine, and don't wrap. Each nine remembers which of
@@ -34,16 +44,32 @@ None.
 - A generation's number is its distance from the first, plus one. The status line adds the litter's
   number only if the same nine have several, as in "Gen 2 (1/3)".
 - The status line tells of `f`, `[` and `]` whenever they'd go somewhere. If it's too long, hints are
-  shortened or dropped whole. No word is cut, nor the generation, litter number or mutation setting.
-  A terminal that's too narrow even for those loses whole words from the end.
-- Litters last until the program ends. Only saved portraits outlive it.
+  shortened or dropped whole. No word is cut, nor the generation, litter number, count of starred
+  kept faces or mutation setting. A terminal that's too narrow even for those loses whole words from
+  the end. From 77 columns, the hints always include `?`.
+- "+2 kept" counts stars, even one on a face that the nine have too. It stays during a message, a
+  prompt or the help.
+- Litters and stars last until the program ends. Only saved portraits and the gallery outlive it.
+- Keeping a face whose eight features are kept already names that place, even in a full gallery.
+- Choosing an empty place changes nothing, and says so. `k`, `f`, `[` and `]` are silently ignored in
+  the gallery, as `d` is outside it. `-` and `+` work on both screens.
+- Keeping, dropping and looking have no effect on what's bred, beyond choosing the parents.
+- A run learns what other runs have kept and dropped when it opens the gallery, keeps, drops, or
+  breeds with a kept face starred. If Space then finds that a starred face was dropped, it takes the
+  star away, says so and breeds nothing. A face that's dropped and kept again counts as a new one.
+- If the stored gallery can't be read, `g` says so and stays on the nine, and `k` says so after its
+  number. Kept faces that were starred before then stay starred, and still breed.
+- A keep or a drop that can't be stored leaves the gallery as it was, and says why. That includes
+  waiting over 2 seconds for another run. If the disk fails so badly that the old gallery can't be
+  put back, the message says that the change is in doubt.
 - A portrait is saved at the height that it has on the screen, with its eyes open. A save that fails
   says why, and the program goes on.
-- Any key but 1 to 9 cancels the save prompt, and so does a number with Alt. Ctrl-C still quits.
-  A paste is ignored, as is a key that the terminal library has no name for.
+- Any key but 1 to 9 cancels the prompt to save, keep or drop, and so does a number with Alt. Any key
+  closes the help, and does nothing else. Ctrl-C still quits. A paste is ignored, as is a key that
+  the terminal library has no name for.
 - A message takes the place of the hints, apart from those for `-/+`, `f`, `[` and `]`, for 4 seconds
   or until the next plain key. If it's too long to fit beside the generation and the mutation
-  setting, as a failed save's may be, it takes their place too. The save prompt has the whole line.
+  setting, as a failed save's may be, it takes their place too. A prompt has the whole line.
 - Only one face blinks at a time. A face's color goes with its hair, and color is never needed to
   tell faces or favorites apart.
 - On a terminal that's too small, a message takes the place of the faces, and the keys still work.
