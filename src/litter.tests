@@ -1,6 +1,7 @@
 import random
 import ./face { Feature, Notch }
 import ./portrait
+import ./samples { uniform }
 
 test "nine strangers have no feature in common" (seed: u64) {
   var rng = random.new(seed)
@@ -87,9 +88,6 @@ fn children_of_100_litters(favorites: [Face], mutation: Mutation) -> List<Face> 
   for _ in 0..100 { children.extend(breed(favorites, mutation, edit rng).faces) }
   children
 }
-
-// A face that has the same style for every feature, so that it's plain what came from it.
-fn uniform(style: Style) -> Face { Face { styles: [style; 8], width: 1, eye_spacing: 1 } }
 
 test "without a surprise, a child has four features from one favorite and four from another" {
   styles: List<Style> = [1, 5, 9]

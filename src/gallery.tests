@@ -1,0 +1,31 @@
+import ./samples { keeper_at, uniform }
+
+fn full_gallery() -> Gallery {
+  var gallery = Gallery.empty()
+  for place in 0..9 { expect gallery.keep(uniform(place)) == :added(place) }
+  gallery
+}
+
+test "a face goes in the lowest empty place, and the others keep their numbers" {
+  var gallery = full_gallery()
+  expect gallery.drop(6, keeper_at(gallery, 6)) and gallery.drop(2, keeper_at(gallery, 2))
+  expect gallery.keep(uniform(11)) == :added(2)
+  expect gallery.places.map(place => place?.face.style(:hair) else -1)
+    == [0, 1, 11, 3, 4, 5, -1, 7, 8]
+}
+
+test "a full gallery refuses a new face, but names the place of one with the same features" {
+  var gallery = full_gallery()
+  expect gallery.keep(uniform(4).with_style(:mouth, 5)) == :full
+  expect gallery.keep(Face { ..uniform(4), width: 2, eye_spacing: 0 }) == :already_at(4)
+  expect gallery == full_gallery()
+}
+
+test "a drop that comes late leaves the next keep alone, even of the same face" {
+  var gallery = full_gallery()
+  seen = keeper_at(gallery, 3)
+  expect gallery.drop(3, seen) and not gallery.drop(3, seen)
+  next = uniform(each(3, 11))
+  expect gallery.keep(next) == :added(3)
+  expect not gallery.drop(3, seen) and keeper_at(gallery, 3).face == next
+}
