@@ -1,0 +1,125 @@
+// Stores the gallery in the working folder. Each change starts from what's stored at that moment,
+// and has the folder's lock until it's done, so runs that share a folder never undo each other.
+import bytes
+import crc
+import io
+import system { FsError }
+import ./face { Face }
+import ./gallery { Gallery, Keeper, Keeping, is_twin }
+import ./litter { Slot, litter_size }
+
+const path: Path = "./kept-faces.dat"
+
+// Far more than nine faces take. A larger file is something else, and isn't read into memory.
+const max_bytes = 1 << 16
+
+// The screen is frozen while a change waits for another run's.
+const max_wait = 2s
+
+pub type Failure =
+  | damaged
+  | unreadable(FsError)
+  | not_stored(FsError)  // The gallery is as it was.
+  | in_doubt(FsError)    // The change isn't safely stored, but it couldn't be undone either.
+
+// Returns the gallery as it is now. A file is only ever replaced whole, so this needs no lock.
+pub fn load() -> Gallery {
+  claim never uses files except [files.read]
+
+  contents = io.read(path, max_bytes) catch e {
+    if e.reason is :missing { return Gallery.empty() }
+    fail Failure.unreadable(e.reason)
+  }
+
+  decode(contents) else fail Failure.damaged
+}
+
+// Returns the gallery as it is afterward, and what became of the face.
+pub fn keep(face: Face) -> (Gallery, Keeping) {
+  // It only writes over a gallery that it has read, and leaves every face there in its place.
+  claim never uses files except [io.lock, load, store]
+  claim before store(was, now) {
+    last load returned stored and was == stored and every place in 0..litter_size {
+      was.places[place] is none or now.places[place] == was.places[place]
+    }
+  }
+
+  // The place that's reported holds that face, in the gallery that was stored.
+  claim if succeeds { last store(_, now) returned _ and now == result.0 }
+  claim if succeeds and result.1 is :added(at) { result.0.places[at]?.face == face }
+  claim if succeeds and result.1 is :already_at(at) { is_twin(result.0.places[at], face) }
+
+  _lock = io.lock("./", max_wait) catch e { fail Failure.not_stored(e.reason) }
+  was = load()
+  var now = copy was
+  keeping = now.keep(face)
+  store(was, now)
+  (now, keeping)
+}
+
+// Returns the gallery as it is afterward, and false if another run had already dropped that keeper.
+pub fn drop(place: Slot, seen: Keeper) -> (Gallery, Bool) {
+  // It only writes over a gallery that it has read, and takes nothing but the keeper that was seen.
+  claim never uses files except [io.lock, load, store]
+  claim before store(was, now) {
+    last load returned stored and was == stored and every other in 0..litter_size {
+      now.places[other]
+        == if other == place and was.places[other] == seen { none } else { was.places[other] }
+    }
+  }
+
+  claim if succeeds { last store(_, now) returned _ and now == result.0 }
+
+  _lock = io.lock("./", max_wait) catch e { fail Failure.not_stored(e.reason) }
+  was = load()
+  var now = copy was
+  is_dropped = now.drop(place, seen)
+  store(was, now)
+  (now, is_dropped)
+}
+
+// Once this returns, `now` survives a power cut.
+fn store(was: Gallery, now: Gallery) {
+  claim if succeeds and now != was { last save(saved) returned _ and saved == now }
+  claim before save(saved) { saved == now or saved == was }
+  claim never uses files except [io.sync_parent, load, save]
+
+  // The run that saved this may have been killed just before its own sync.
+  if now == was {
+    return io.sync_parent(path) catch e { fail Failure.not_stored(e.reason) }
+  }
+
+  save(now) catch e {
+    // A save can fail after the new file has taken the old one's place.
+    if not is_stored(was) {
+      save(was) catch _ {}
+    }
+
+    fail if is_stored(was) { Failure.not_stored(e.reason) } else { Failure.in_doubt(e.reason) }
+  }
+}
+
+fn is_stored(gallery: Gallery) -> Bool {
+  (load() == gallery) catch _ { false }
+}
+
+fn save(gallery: Gallery) {
+  claim before io.save(_, contents, durable) { durable and contents == encode(gallery) }
+  claim if succeeds { io.save returned _ }
+
+  io.save(path, encode(gallery))
+}
+
+// The file starts with a checksum, or one damaged byte could turn a face into another.
+fn encode(gallery: Gallery) -> List<u8> {
+  claim decode(result) == gallery
+
+  body = bytes.encode(gallery)
+  concat([crc.crc32(0, body).be_bytes(), body])
+}
+
+fn decode(contents: [u8]) -> Gallery? {
+  checksum = try contents.be32(0)
+  if checksum != crc.crc32(0, contents[4..]) { return none }
+  bytes.try_decode<Gallery>(contents[4..])
+}

@@ -1,0 +1,125 @@
+import sim
+import system { FakeDisk }
+import tasks
+import ./face { Style }
+import ./samples { keeper_at, uniform }
+
+with Fs, Disk, FileInfo, FileControl = FakeDisk.new()
+
+// The style of the face in each place, or -1 where there's none.
+fn stored_styles() -> List<Int> {
+  load().places.map(place => Int(place?.face.style(:hair) else -1))
+}
+
+fn padded(styles: [Int]) -> List<Int> { styles + List.filled(9 - styles.size, -1) }
+
+test "looking at an empty folder finds nine empty places, and writes nothing" {
+  expect load() == Gallery.empty() and Fs.changes_tried == 0 and io.list_names(".").is_empty()
+}
+
+test "any face is found again after a power cut, in the one file that's left" (face: Face) {
+  expect keep(face).1 == :added(0)
+  Disk.restart(each(0..4))
+  expect keeper_at(load(), 0).face == face and io.list_names(".") == ["kept-faces.dat"]
+}
+
+test "a file that's damaged anywhere, or cut short, is refused and left untouched" {
+  seen = keeper_at(keep(uniform(1)).0, 0)
+  good = io.read(path)
+  var damaged: List<List<u8>> = [copy "hello".bytes, good + [0]]
+  for at in 0..good.size {
+    var flipped = good
+    flipped[at] ^= 1
+    damaged.append([flipped, copy good[..at]])
+  }
+
+  for contents in damaged {
+    io.save(path, contents)
+    expect load() fails Failure.damaged
+    expect keep(uniform(2)) fails Failure.damaged
+    expect drop(0, seen) fails Failure.damaged
+    expect io.read(path) == contents
+  }
+}
+
+test "a file that can't be read isn't taken for an empty gallery" {
+  _ = keep(uniform(1))
+  Fs.read.answer_next(:failed(:denied))
+  expect keep(uniform(2)) fails Failure.unreadable(:denied)
+  expect stored_styles() == padded([1])
+}
+
+// Keeps a third face beside two, or drops the first of them. Returns the styles that it expects.
+fn change(is_keep: Bool, first: Keeper) -> List<Int> {
+  if is_keep { _ = keep(uniform(3)) } else { _ = drop(0, first) }
+  after_change(is_keep)
+}
+
+fn after_change(is_keep: Bool) -> List<Int> {
+  padded(if is_keep { [1, 2, 3] } else { [-1, 2] })
+}
+
+fn keep_two() -> Keeper {
+  _ = keep(uniform(1))
+  keeper_at(keep(uniform(2)).0, 0)
+}
+
+test "whichever write fails, the gallery is changed just if that's reported" {
+  first = keep_two()
+  Fs.failing_changes = [each(0..8)]
+  expected = change(each(true, false), first) catch e {
+    expect e is :not_stored(_)
+    padded([1, 2])
+  }
+
+  Fs.failing_changes = []
+  expect stored_styles() == expected
+  Disk.restart(each(0..6))
+  expect stored_styles() == expected
+}
+
+test "a change that can be neither synced nor undone is reported as in doubt" {
+  _ = keep_two()
+  Fs.syncs_before_failure = 1  // The new file is synced, but not its name.
+  expect keep(uniform(3)) fails Failure.in_doubt(_)
+}
+
+test "a power cut at any moment loses no other face, and no change that was reported" {
+  (first, is_keep) = (keep_two(), each(true, false))
+  Disk.power_loss_after = each(0..8)
+  reported = some(change(is_keep, first)) catch _ { none }
+  Disk.restart(each(0..10))
+  found = stored_styles()
+  expect found == after_change(is_keep) or (reported is none and found == padded([1, 2]))
+}
+
+test "a place that's reported after a crash survives a power cut" {
+  _ = keep_two()
+  reported = simulate(() => sim.with_crashes(() => some(keep(uniform(3)).1) catch _ { none }))
+  Disk.restart(Sim.below(9))
+  found = stored_styles()
+  expect found == padded([1, 2, 3]) or (reported is none and found == padded([1, 2]))
+}
+
+test "runs that keep and drop at once never undo each other" {
+  first = keep_two()
+  styles: List<Style> = [3, 4, 5, 5]
+  reports = simulate(() => tasks.map(styles, style => {
+    keeping = some(keep(uniform(style)).1) catch _ { none }
+    (keeping, some(drop(0, first).1) catch _ { none })
+  }))
+
+  found = stored_styles()
+  expect found[1] == 2 and reports.count(report => report.1 == true) <= 1
+  for at, (keeping, was_dropped) in reports {
+    if keeping is some(:added(place) | :already_at(place)) { expect found[place] == styles[at] }
+    if was_dropped is not none { expect not found.has(1) }
+  }
+}
+
+test "a change gives up on a run that never lets go, and looking doesn't wait" {
+  first = keep_two()
+  _lock = io.lock("./")
+  expect change(each(true, false), first) fails Failure.not_stored(:busy)
+  expect stored_styles() == padded([1, 2])
+}
