@@ -1,6 +1,12 @@
 // Words the status line so that it fits. Each kind of line has versions, from fullest to briefest.
 import ./app { App, Move }
 
+// What's waiting for the next key.
+pub table Prompt | text: Str {
+  save           | "Save which face? Press 1 to 9, or any other key to cancel."
+  keep           | "Keep which face? Press 1 to 9, or any other key to cancel."
+}
+
 // The generation, the mutation setting and the list of keys.
 pub fn keys(app: App, columns: Int) -> Text {
   (here, mutation) = (place(app), app.mutation.name)
@@ -29,9 +35,7 @@ pub fn notice(app: App, message: Str, columns: Int) -> Text {
 }
 
 // This tells of no move, since those keys only cancel it.
-pub fn save_prompt(columns: Int) -> Text {
-  fit(columns, [["Save which face? Press 1 to 9, or any other key to cancel."]])
-}
+pub fn prompt(waiting: Prompt, columns: Int) -> Text { fit(columns, [[waiting.text]]) }
 
 fn place(app: App) -> Text {
   generation = "Gen {app.generation_number()}"

@@ -3,10 +3,11 @@ import extra/term_ui as ui
 import extra/tui { Key, Mods, Style }
 import ./album
 import ./app { App, keeps_litters }
+import ./gallery_file { Failure }
 import ./grid
 import ./litter { Slot, litter_size }
 import ./portrait { Height }
-import ./status
+import ./status { Prompt }
 
 const notice_time = 4s
 const blink_time = 150ms
@@ -17,7 +18,7 @@ pub data State {
   notice: Text = "",   // shown in place of most keys
   notice_id: Int = 0,  // tells a notice from an earlier one with the same words
   blinker: Slot? = none,
-  is_saving: Bool = false,  // the next key says which face
+  prompt: Prompt? = none,
 }
 
 // This runs again after every key or timer, so change the state only inside a handler.
@@ -55,7 +56,7 @@ fn blink(edit state: State) {
 }
 
 fn status_line(edit state: State, columns: Int) {
-  if state.is_saving { return bar(status.save_prompt(columns)) }
+  if state.prompt is some(prompt) { return bar(status.prompt(prompt, columns)) }
   if state.notice.is_empty() { return bar(status.keys(state.app, columns)) }
   bar(status.notice(state.app, state.notice, columns))
 
@@ -79,18 +80,25 @@ fn press(edit state: State, key: Key, mods: Mods, height: Height) -> Bool {
   // No key ever loses or changes a litter.
   claim keeps_litters(old state.app.history, state.app.history)
 
-  // The save prompt lasts for one key, whichever it is, and that key gives no other command.
-  claim if old state.is_saving { not state.is_saving and identical(state.app, old state.app) }
+  // A prompt lasts for one key, whichever it is, and that key gives no other command.
+  claim if old state.prompt is not none {
+    state.prompt is none and identical(state.app, old state.app)
+  }
 
-  // A plain number at the prompt saves once, and no other key ever saves.
-  claim album.save.calls.size
-    == Int(old state.is_saving and mods is :plain and slot_for(key) is not none)
+  // A plain number at a prompt does what that asked, once. No other key ever saves or keeps.
+  spec answered = if mods is :plain and slot_for(key) is not none { old state.prompt } else { none }
+  claim album.save.calls.size == Int(answered == :save)
+  claim gallery_file.keep.calls.size == Int(answered == :keep)
 
-  was_saving = replace(edit state.is_saving, false)
+  prompt = state.prompt.take()
   if mods is not :plain { return false }
   state.notice.clear()
   state.notice_id += 1
-  if was_saving { finish_saving(edit state, key, height) } else { handle_key(edit state, key) }
+  match prompt {
+    none => handle_key(edit state, key)
+    some(:save) => finish_saving(edit state, key, height)
+    some(:keep) => finish_keeping(edit state, key)
+  }
 
   true
 }
@@ -111,7 +119,8 @@ fn handle_key(edit state: State, key: Key) {
     }
     :char('[') => if not state.app.go(:older) { state.notice = "There's no older litter here." }
     :char(']') => if not state.app.go(:newer) { state.notice = "There's no newer litter here." }
-    :char('s') => state.is_saving = true
+    :char('s') => state.prompt = :save
+    :char('k') => state.prompt = :keep
     :char('q') => ui.quit()
     else => {}
   }
@@ -136,4 +145,32 @@ fn finish_saving(edit state: State, key: Key, height: Height) {
   }
 
   state.notice = "Saved face {slot + 1} as {name}."
+}
+
+fn finish_keeping(edit state: State, key: Key) {
+  claim before gallery_file.keep(face) {
+    slot_for(key) is some(slot) and face == (old state).app.current().litter.faces[slot]
+  }
+
+  slot = slot_for(key) else return
+  (_, keeping) = gallery_file.keep(state.app.current().litter.faces[slot]) catch e {
+    state.notice = explain(e, "kept")
+    return
+  }
+
+  state.notice = match keeping {
+    :added(place) => "Kept face {slot + 1} in place {place + 1}."
+    :already_at(place) => "That face is already kept, in place {place + 1}."
+    :full => "Not kept: the gallery is full."
+  }
+}
+
+// `done` is what should have become of a face, such as "kept".
+fn explain(failure: Failure, done: Str) -> Text {
+  match failure {
+    :damaged => "The gallery can't be read: its file is damaged."
+    :unreadable(reason) => "The gallery can't be read: {reason}."
+    :not_stored(reason) => "Not {done}: {reason}."
+    :in_doubt(reason) => "It's in doubt whether that was {done}: {reason}."
+  }
 }

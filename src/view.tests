@@ -595,3 +595,43 @@ test "a long message stays whole, with the keys that go somewhere" {
   expect player.status_at(78) == " {message}  f [ ]"
   expect player.status_at(71) == " {message}"
 }
+
+fn stored_faces() -> List<Face?> { gallery_file.load().places[..].map(place => place?.face) }
+
+// These faces in the first places of a gallery, and then its empty places.
+fn places_with(faces: [Face]) -> List<Face?> { List.filled_by(9, place => faces.get(place)) }
+
+test "k and a number keep that face, say where, and star nothing" {
+  var player = Player(seed: 7)
+  number = each(1..10)
+  before = player.press("27 ")
+  expect player.press("k").contains("Keep which face?")
+  expect player.press("{number}").contains("Kept face {number} in place 1.")
+  expect player.press("0") == before
+  player.expect_refusal("k{number}", "already kept, in place 1.")
+  expect stored_faces() == places_with([player.faces()[number - 1]])
+}
+
+test "a tenth face is refused" {
+  var player = Player(seed: 7)
+  first = copy player.faces()
+  _ = player.press("k1k2k3k4k5k6k7k8k927 ")
+  player.expect_refusal("k1", "the gallery is full")
+  expect stored_faces() == places_with(first)
+}
+
+test "any other key cancels a keep, and does nothing else" {
+  var player = Player()
+  before = player.press("1")
+  expect player.press("k" + each("\x1b", " ", "0", "q", "s", "k", "\x07", "\x1b3")) == before
+  expect starred_numbers(player.press("3")) == [1, 3]
+  expect io.list_names(".").is_empty() and not player.session.has_quit()
+}
+
+test "a keep that can't be stored says why" {
+  var player = Player((77, 24))
+  _ = player.press("k1")
+  Fs.free_bytes = 0
+  player.expect_refusal("k2", "Not kept: the disk is full.")
+  expect stored_faces() == places_with([player.faces()[0]])
+}
