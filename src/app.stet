@@ -1,6 +1,7 @@
 // The program's state, and what the user can do to it. This module knows nothing about the screen.
 import random { Rng }
 import ./face { Face }
+import ./gallery { Gallery }
 import ./heredity { Mutation, has_trademark, stays_near, surprise_count, takes_after }
 import ./litter { Litter, Slot, are_strangers, litter_size }
 
@@ -30,10 +31,11 @@ pub data Node {
 }
 
 // `history` has every litter whole, in the order of birth, so moving about never has to breed
-// anything again. `at` is the one on the screen.
+// anything again. `at` is the one on the screen. `gallery` is as this run last found it.
 pub type App {
   pub readonly history: List<Node>,
   pub readonly at: Size = 0,
+  pub readonly gallery: Gallery = Gallery.empty(),
   pub mutation: Mutation = :lively,
   rng: Rng,
 }
@@ -108,6 +110,13 @@ pub fn App.toggle_favorite(edit self, slot: Slot) {
 
   edit marks = @history[@at].generation.is_favorite
   marks[slot] = not marks[slot]
+}
+
+// Takes note of what the gallery holds now.
+pub fn App.see_gallery(edit self, now: Gallery) {
+  claim identical(self, App { ..old self, gallery: now })
+
+  @gallery = now
 }
 
 // Adds a litter and shows it. Returns false if there's no favorite to breed from.

@@ -1,7 +1,8 @@
-// Paints a generation as three rows of three faces, spread over all the room there is.
+// Paints a generation or the gallery as three rows of three, spread over all the room there is.
 import extra/tui { Frame, Style }
 import ./app { Generation }
-import ./face { style_count }
+import ./face { Face, style_count }
+import ./gallery { Gallery }
 import ./litter { Slot, litter_size }
 import ./portrait { Height }
 
@@ -30,17 +31,31 @@ pub fn portrait_height(rows: Int) -> Height {
 }
 
 pub fn paint(edit frame: Frame, generation: Generation, blinker: Slot?) {
+  faces = generation.litter.faces.map(face => some(face))
+  paint_cells(edit frame, faces, generation.is_favorite, blinker)
+}
+
+pub fn paint_gallery(edit frame: Frame, gallery: Gallery, blinker: Slot?) {
+  faces = gallery.places.map(place => place?.face)
+  paint_cells(edit frame, faces, [false; litter_size], blinker)
+}
+
+fn paint_cells(edit frame: Frame, faces: [Face?], stars: [Bool; litter_size], blinker: Slot?) {
   // The lines between the rows are given up before any of a face is.
   row_gap = if frame.rows >= min_rows + 2 { 1 } else { 0 }
   paint_rules(edit frame, row_gap)
   for slot in 0..litter_size {
     across = third(frame.columns, 1, slot % 3)
     down = third(frame.rows, row_gap, slot / 3)
-    is_favorite = generation.is_favorite[slot]
-    face = generation.litter.faces[slot]
-    style = Style { color: :numbered(hair_colors[face.style(:hair)]), bold: is_favorite }
-    lines = portrait.lines(face, portrait_height(frame.rows), is_blinking: blinker == slot)
-    paint_centered(edit frame, across, down, lines, style)
+    is_favorite = stars[slot]
+    if faces[slot] is some(face) {
+      style = Style { color: :numbered(hair_colors[face.style(:hair)]), bold: is_favorite }
+      lines = portrait.lines(face, portrait_height(frame.rows), is_blinking: blinker == slot)
+      paint_centered(edit frame, across, down, lines, style)
+    } else {
+      paint_centered(edit frame, across, down, ["empty"], rule_style)
+    }
+
     paint_marks(edit frame, across, down, slot, is_favorite)
   }
 }
@@ -60,7 +75,7 @@ fn paint_rules(edit frame: Frame, row_gap: Int) {
 }
 
 fn paint_centered(edit frame: Frame, across: Span, down: Span, lines: [Text], style: Style) {
-  left = across.start + (across.size - portrait.columns) / 2
+  left = across.start + (across.size - lines[0].size) / 2
   top = down.start + (down.size - lines.size) / 2
   for row, line in lines { frame.put(left, top + row, line, style) }
 }

@@ -55,6 +55,14 @@ pub fn pictures_of(faces: [Face], height: Height = :short) -> List<List<Text>> {
   faces.map(face => cropped(portrait.lines(face, height)))
 }
 
+// What a gallery should show. Any places after those that are given are empty.
+pub fn pictures_in_gallery(faces: [Face?], height: Height = :short) -> List<List<Text>> {
+  List.filled_by(9, place => match faces.get(place) {
+    some(some(face)) => cropped(portrait.lines(face, height))
+    else => ["empty"]
+  })
+}
+
 pub fn starred_numbers(screen: Str) -> List<Int> {
   cells_of(screen).filter(cell => cell.is_starred).map(cell => cell.number)
 }

@@ -1,6 +1,9 @@
 // Words the status line so that it fits. Each kind of line has versions, from fullest to briefest.
 import ./app { App, Move }
 
+// What the grid shows.
+pub type Screen = nine | gallery
+
 // What's waiting for the next key.
 pub table Prompt | text: Str {
   save           | "Save which face? Press 1 to 9, or any other key to cancel."
@@ -8,9 +11,16 @@ pub table Prompt | text: Str {
 }
 
 // The generation, the mutation setting and the list of keys.
-pub fn keys(app: App, columns: Int) -> Text {
-  (here, mutation) = (place(app), app.mutation.name)
-  moves = moves_to_tell_of(app)
+pub fn keys(app: App, screen: Screen, columns: Int) -> Text {
+  (here, mutation) = (place(app, screen), app.mutation.name)
+  if screen is :gallery {
+    return fit(columns, [
+      [here, "-/+ {mutation}", "s save", "g back", "q quit"],
+      [here, mutation, "g back"],
+    ])
+  }
+
+  moves = moves_to_tell_of(app, screen)
   hints = hints_for([Move.back] + moves)
   one_hint = keys_for([Move.back] + moves) + " move"
   fit(columns, [
@@ -24,9 +34,9 @@ pub fn keys(app: App, columns: Int) -> Text {
 }
 
 // A message in place of most of the keys.
-pub fn notice(app: App, message: Str, columns: Int) -> Text {
-  (here, mutation) = (place(app), app.mutation.name)
-  moves = moves_to_tell_of(app)
+pub fn notice(app: App, screen: Screen, message: Str, columns: Int) -> Text {
+  (here, mutation) = (place(app, screen), app.mutation.name)
+  moves = moves_to_tell_of(app, screen)
   fit(columns, [
     [here, message, "-/+ {mutation}", hints_for(moves)],
     [here, message, mutation, keys_for(moves)],
@@ -37,14 +47,16 @@ pub fn notice(app: App, message: Str, columns: Int) -> Text {
 // This tells of no move, since those keys only cancel it.
 pub fn prompt(waiting: Prompt, columns: Int) -> Text { fit(columns, [[waiting.text]]) }
 
-fn place(app: App) -> Text {
-  generation = "Gen {app.generation_number()}"
+// The gallery names the nine that it was opened from.
+fn place(app: App, screen: Screen) -> Text {
+  generation = (if screen is :gallery { "Gallery  " } else { "" }) + "Gen {app.generation_number()}"
   (number, count) = app.birth_order()
   if count == 1 { generation } else { "{generation} ({number}/{count})" }
 }
 
 // Those of f, [ and ] that would go somewhere.
-fn moves_to_tell_of(app: App) -> List<Move> {
+fn moves_to_tell_of(app: App, screen: Screen) -> List<Move> {
+  if screen is :gallery { return [] }
   [Move.forward, Move.older, Move.newer].filter(move => app.destination(move) is not none)
 }
 

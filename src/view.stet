@@ -3,11 +3,12 @@ import extra/term_ui as ui
 import extra/tui { Key, Mods, Style }
 import ./album
 import ./app { App, keeps_litters }
+import ./face { Face }
 import ./gallery_file { Failure }
 import ./grid
 import ./litter { Slot, litter_size }
 import ./portrait { Height }
-import ./status { Prompt }
+import ./status { Prompt, Screen }
 
 const notice_time = 4s
 const blink_time = 150ms
@@ -15,6 +16,7 @@ const time_between_blinks = 700ms
 
 pub data State {
   app: App,
+  screen: Screen = :nine,
   notice: Text = "",   // shown in place of most keys
   notice_id: Int = 0,  // tells a notice from an earlier one with the same words
   blinker: Slot? = none,
@@ -29,7 +31,10 @@ pub fn show(edit state: State) {
       ui.text("Nine faces need a terminal of at least {grid.min_columns} by {grid.min_rows + 1}.")
       ui.spacer()
     } else {
-      ui.canvas((edit frame) => grid.paint(edit frame, state.app.current(), state.blinker))
+      ui.canvas((edit frame) => match state.screen {
+        :nine => grid.paint(edit frame, state.app.current(), state.blinker)
+        :gallery => grid.paint_gallery(edit frame, state.app.gallery, state.blinker)
+      })
     }
 
     status_line(edit state, columns)
@@ -57,8 +62,8 @@ fn blink(edit state: State) {
 
 fn status_line(edit state: State, columns: Int) {
   if state.prompt is some(prompt) { return bar(status.prompt(prompt, columns)) }
-  if state.notice.is_empty() { return bar(status.keys(state.app, columns)) }
-  bar(status.notice(state.app, state.notice, columns))
+  if state.notice.is_empty() { return bar(status.keys(state.app, state.screen, columns)) }
+  bar(status.notice(state.app, state.screen, state.notice, columns))
 
   // The timer is named after the notice, so a new notice gets its full time.
   if ui.after("notice {state.notice_id}", notice_time) { state.notice.clear() }
@@ -75,6 +80,16 @@ fn slot_for(key: Key) -> Slot? {
   Slot.of(Int(try char.to_digit(10)) - 1)
 }
 
+// The face under that number on the screen, or none at an empty place in the gallery.
+fn face_at(state: State, slot: Slot) -> Face? {
+  match state.screen {
+    :nine => state.app.current().litter.faces[slot]
+    :gallery => state.app.gallery.places[slot]?.face
+  }
+}
+
+fn empty_place(place: Slot) -> Text { "Place {place + 1} is empty." }
+
 // Every key comes here. Returns false to pass it on to term_ui, which handles Ctrl-C and Ctrl-Z.
 fn press(edit state: State, key: Key, mods: Mods, height: Height) -> Bool {
   // No key ever loses or changes a litter.
@@ -82,12 +97,18 @@ fn press(edit state: State, key: Key, mods: Mods, height: Height) -> Bool {
 
   // A prompt lasts for one key, whichever it is, and that key gives no other command.
   claim if old state.prompt is not none {
-    state.prompt is none and identical(state.app, old state.app)
+    state.prompt is none and state.screen == old state.screen and state.app.at == old state.app.at
+  }
+
+  // Only a number changes anything there, and at the save prompt nothing does.
+  spec answered = if mods is :plain and slot_for(key) is not none { old state.prompt } else { none }
+  claim if old state.prompt is not none and answered is none | some(:save) {
+    identical(state.app, old state.app)
   }
 
   // A plain number at a prompt does what that asked, once. No other key ever saves or keeps.
-  spec answered = if mods is :plain and slot_for(key) is not none { old state.prompt } else { none }
-  claim album.save.calls.size == Int(answered == :save)
+  spec is_on_a_face = slot_for(key) is some(slot) and face_at(old state, slot) is not none
+  claim album.save.calls.size == Int(answered == :save and is_on_a_face)
   claim gallery_file.keep.calls.size == Int(answered == :keep)
 
   prompt = state.prompt.take()
@@ -104,13 +125,26 @@ fn press(edit state: State, key: Key, mods: Mods, height: Height) -> Bool {
 }
 
 fn handle_key(edit state: State, key: Key) {
-  if slot_for(key) is some(slot) { return state.app.toggle_favorite(slot) }
   match key {
     :char(' ') | :enter => if not state.app.breed() {
       state.notice = "Pick a favorite first, with the keys 1 to 9."
+    } else {
+      state.screen = :nine
     }
     :char('-') | :char('_') | :down => state.app.mutation = state.app.mutation.tamer()
     :char('+') | :char('=') | :up => state.app.mutation = state.app.mutation.wilder()
+    :char('s') => state.prompt = :save
+    :char('q') => ui.quit()
+    else => match state.screen {
+      :nine => handle_key_on_nine(edit state, key)
+      :gallery => handle_key_in_gallery(edit state, key)
+    }
+  }
+}
+
+fn handle_key_on_nine(edit state: State, key: Key) {
+  if slot_for(key) is some(slot) { return state.app.toggle_favorite(slot) }
+  match key {
     :char('b') | :left | :backspace => if not state.app.go(:back) {
       state.notice = "This is the first generation."
     }
@@ -119,27 +153,52 @@ fn handle_key(edit state: State, key: Key) {
     }
     :char('[') => if not state.app.go(:older) { state.notice = "There's no older litter here." }
     :char(']') => if not state.app.go(:newer) { state.notice = "There's no newer litter here." }
-    :char('s') => state.prompt = :save
     :char('k') => state.prompt = :keep
-    :char('q') => ui.quit()
+    :char('g') => open_gallery(edit state)
     else => {}
   }
 }
 
+fn handle_key_in_gallery(edit state: State, key: Key) {
+  match key {
+    :char('g') | :char('b') | :left | :backspace => state.screen = :nine
+    else => {}
+  }
+}
+
+fn open_gallery(edit state: State) {
+  // Merely looking writes nothing.
+  claim never uses files except [files.read]
+
+  now = gallery_file.load() catch e {
+    state.notice = explain(e)
+    return
+  }
+
+  state.app.see_gallery(now)
+  state.screen = :gallery
+}
+
 // The face is saved at the height that it has on the screen, and with its eyes open.
 fn finish_saving(edit state: State, key: Key, height: Height) {
-  // A number saves that face of the generation on the screen, once. No other key saves anything.
-  claim album.save.calls.size == Int(slot_for(key) is not none)
+  // A number saves that face of those on the screen, once. No other key saves anything.
+  claim album.save.calls.size
+    == Int(slot_for(key) is some(slot) and face_at(old state, slot) is not none)
   claim before album.save(picture) {
     slot_for(key) is some(slot)
-      and picture
-        == portrait.lines((old state).app.current().litter.faces[slot], height, is_blinking: false)
+      and face_at(old state, slot) is some(face)
+      and picture == portrait.lines(face, height, is_blinking: false)
   }
 
   claim identical(state.app, old state.app)
 
   slot = slot_for(key) else return
-  name = album.save(portrait.lines(state.app.current().litter.faces[slot], height)) catch e {
+  face = face_at(state, slot) else {
+    state.notice = empty_place(slot)
+    return
+  }
+
+  name = album.save(portrait.lines(face, height)) catch e {
     state.notice = "Not saved: {e}"
     return
   }
@@ -153,11 +212,12 @@ fn finish_keeping(edit state: State, key: Key) {
   }
 
   slot = slot_for(key) else return
-  (_, keeping) = gallery_file.keep(state.app.current().litter.faces[slot]) catch e {
-    state.notice = explain(e, "kept")
+  (now, keeping) = gallery_file.keep(state.app.current().litter.faces[slot]) catch e {
+    state.notice = explain(e)
     return
   }
 
+  state.app.see_gallery(now)
   state.notice = match keeping {
     :added(place) => "Kept face {slot + 1} in place {place + 1}."
     :already_at(place) => "That face is already kept, in place {place + 1}."
@@ -165,12 +225,11 @@ fn finish_keeping(edit state: State, key: Key) {
   }
 }
 
-// `done` is what should have become of a face, such as "kept".
-fn explain(failure: Failure, done: Str) -> Text {
+fn explain(failure: Failure) -> Text {
   match failure {
     :damaged => "The gallery can't be read: its file is damaged."
     :unreadable(reason) => "The gallery can't be read: {reason}."
-    :not_stored(reason) => "Not {done}: {reason}."
-    :in_doubt(reason) => "It's in doubt whether that was {done}: {reason}."
+    :not_stored(reason) => "The gallery can't be stored: {reason}."
+    :in_doubt(reason) => "That change is in doubt: {reason}."
   }
 }

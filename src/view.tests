@@ -4,7 +4,7 @@ import io
 import sha256
 import system { FakeDisk }
 import ./face { Face, Feature }
-import ./screens { cropped, pictures_of, pictures_on, starred_numbers }
+import ./screens { cropped, pictures_in_gallery, pictures_of, pictures_on, starred_numbers }
 
 with Fs, Disk, FileInfo, FileControl = FakeDisk.new()
 
@@ -632,6 +632,54 @@ test "a keep that can't be stored says why" {
   var player = Player((77, 24))
   _ = player.press("k1")
   Fs.free_bytes = 0
-  player.expect_refusal("k2", "Not kept: the disk is full.")
+  player.expect_refusal("k2", "can't be stored: the disk is full.")
   expect stored_faces() == places_with([player.faces()[0]])
+}
+
+test "g shows the kept faces and the empty places, and g or b returns to the nine that were left" {
+  size = each((77, 22), (80, 24), (100, 33))
+  var player = Player(size, seed: 7)
+  _ = player.press("27 k7")
+  kept = [some(player.faces()[6]), some(App.new(7).current().litter.faces[3])]
+  before = player.press("bk4f3")
+  screen = player.press("g")
+  expect pictures_on(screen) == pictures_in_gallery(kept, if size.1 == 33 { :tall } else { :short })
+  expect not screen.contains("★") and status_of(screen).starts_with(" Gallery  Gen 2  ")
+  expect player.press(each("g", "b", "\x1b[D", "\x7f", "\x08")) == before
+}
+
+test "g shows what another run has kept since" {
+  var player = Player(seed: 7), other = Player(seed: 8)
+  _ = player.press("gg")
+  _ = other.press("k5")
+  expect pictures_on(player.press("g")) == pictures_in_gallery([other.faces()[4]])
+}
+
+test "s in the gallery saves a kept face just as it would have been saved from its litter" {
+  var player = Player((80, each(24, 33)))
+  expect player.press("k1k5s5 2 gs2").contains("Saved face 2 as face-2.txt")
+  expect io.read("face-2.txt") == io.read("face-1.txt")
+}
+
+test "k, f, [ and ] do nothing in the gallery, and the status line doesn't tell of them" {
+  var player = player_at(2, 1, 1, has_children: true)
+  nine = player.press("k10")
+  gallery = player.press("g")
+  key = each("k", "f", "\x1b[C", "[", "]")
+  expect player.press(key) == gallery and not status_of(gallery).words().has(key)
+  expect player.press("g") == nine
+}
+
+test "a gallery that can't be read is left alone, g and k say so, and breeding still works" {
+  var player = Player((77, 24), seed: 7)
+  if each(true, false) {
+    io.save("kept-faces.dat", "hello")
+  } else {
+    io.make_folders("kept-faces.dat")
+  }
+
+  before = copy Fs.files
+  player.expect_refusal(each("g", "k1"), "The gallery can't be read: ")
+  _ = player.press("27 ")
+  expect player.fingerprint() == "2f13b7bb" and Fs.files == before
 }
