@@ -8,6 +8,7 @@ pub type Screen = nine | gallery
 pub table Prompt | text: Str {
   save           | "Save which face? Press 1 to 9, or any other key to cancel."
   keep           | "Keep which face? Press 1 to 9, or any other key to cancel."
+  drop           | "Drop which face? Press 1 to 9, or any other key to cancel."
 }
 
 // The generation, the mutation setting and the list of keys.
@@ -15,7 +16,7 @@ pub fn keys(app: App, screen: Screen, columns: Int) -> Text {
   (here, mutation) = (place(app, screen), app.mutation.name)
   if screen is :gallery {
     return fit(columns, [
-      [here, "-/+ {mutation}", "s save", "g back", "q quit"],
+      [here, "-/+ {mutation}", "d drop", "s save", "g back", "q quit"],
       [here, mutation, "g back"],
     ])
   }

@@ -106,10 +106,11 @@ fn press(edit state: State, key: Key, mods: Mods, height: Height) -> Bool {
     identical(state.app, old state.app)
   }
 
-  // A plain number at a prompt does what that asked, once. No other key ever saves or keeps.
+  // A plain number at a prompt does what that asked, once. No other key ever saves, keeps or drops.
   spec is_on_a_face = slot_for(key) is some(slot) and face_at(old state, slot) is not none
   claim album.save.calls.size == Int(answered == :save and is_on_a_face)
   claim gallery_file.keep.calls.size == Int(answered == :keep)
+  claim gallery_file.drop.calls.size <= Int(answered == :drop)
 
   prompt = state.prompt.take()
   if mods is not :plain { return false }
@@ -119,6 +120,7 @@ fn press(edit state: State, key: Key, mods: Mods, height: Height) -> Bool {
     none => handle_key(edit state, key)
     some(:save) => finish_saving(edit state, key, height)
     some(:keep) => finish_keeping(edit state, key)
+    some(:drop) => finish_dropping(edit state, key)
   }
 
   true
@@ -162,6 +164,7 @@ fn handle_key_on_nine(edit state: State, key: Key) {
 fn handle_key_in_gallery(edit state: State, key: Key) {
   match key {
     :char('g') | :char('b') | :left | :backspace => state.screen = :nine
+    :char('d') => state.prompt = :drop
     else => {}
   }
 }
@@ -222,6 +225,31 @@ fn finish_keeping(edit state: State, key: Key) {
     :added(place) => "Kept face {slot + 1} in place {place + 1}."
     :already_at(place) => "That face is already kept, in place {place + 1}."
     :full => "Not kept: the gallery is full."
+  }
+}
+
+fn finish_dropping(edit state: State, key: Key) {
+  // It asks to drop the very keeper that's shown under that number.
+  claim before gallery_file.drop(place, seen) {
+    slot_for(key) == place and (old state).app.gallery.places[place] == seen
+  }
+
+  place = slot_for(key) else return
+  seen = state.app.gallery.places[place] else {
+    state.notice = empty_place(place)
+    return
+  }
+
+  (now, is_dropped) = gallery_file.drop(place, seen) catch e {
+    state.notice = explain(e)
+    return
+  }
+
+  state.app.see_gallery(now)
+  state.notice = if is_dropped {
+    "Dropped the face in place {place + 1}."
+  } else {
+    "Another run had already dropped that face."
   }
 }
 

@@ -683,3 +683,42 @@ test "a gallery that can't be read is left alone, g and k say so, and breeding s
   _ = player.press("27 ")
   expect player.fingerprint() == "2f13b7bb" and Fs.files == before
 }
+
+test "d and a number empty that place, the others stay, and the next keep fills it" {
+  var player = Player()
+  var kept = places_with(player.faces()[..3])
+  expect player.press("k1k2k3gd").contains("Drop which face?")
+  screen = player.press("2")
+  kept[1] = none
+  expect screen.contains("Dropped the face in place 2.")
+  expect pictures_on(screen) == pictures_in_gallery(kept) and stored_faces() == kept
+
+  expect player.press("gk9").contains("Kept face 9 in place 2.")
+}
+
+test "d does nothing outside the gallery, and any key but a number cancels it inside" {
+  var player = Player()
+  nine = player.press("k10")
+  expect player.press("d") == nine and starred_numbers(player.press("1")) == [1]
+  gallery = player.press("g")
+  expect player.press("d" + each("\x1b", " ", "0", "q", "g", "d", "\x07", "\x1b1")) == gallery
+  expect stored_faces() == places_with(player.faces()[..1]) and not player.session.has_quit()
+}
+
+test "d leaves alone whatever another run has put in that place, and shows it" {
+  var player = Player(seed: 7), other = Player(seed: each(7, 8))
+  _ = player.press("k1g")
+  _ = other.press("gd1g" + each("", "k1", "k3"))
+  now = stored_faces()
+  screen = player.press("d1")
+  expect screen.contains("Another run had already dropped that face.")
+  expect stored_faces() == now and pictures_on(screen) == pictures_in_gallery(now)
+}
+
+test "a drop that can't be stored says why, and the face stays" {
+  var player = Player()
+  _ = player.press("k1g")
+  Fs.free_bytes = 0
+  player.expect_refusal("d1", "can't be stored: the disk is full.")
+  expect stored_faces() == places_with(player.faces()[..1])
+}
