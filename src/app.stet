@@ -5,7 +5,13 @@ import ./gallery { Gallery }
 import ./heredity { Mutation, has_trademark, stays_near, surprise_count, takes_after }
 import ./litter { Litter, Slot, are_strangers, litter_size }
 
-pub data Generation { litter: Litter, is_favorite: [Bool; litter_size] = [false; litter_size] }
+pub data Generation {
+  litter: Litter,
+  is_favorite: [Bool; litter_size] = [false; litter_size],
+  kept_stars: [Bool; litter_size] = [false; litter_size],  // for each place in the gallery
+}
+
+pub fn Generation.kept_count(self) -> Int { @kept_stars.count(is_starred => is_starred) }
 
 pub fn Generation.favorites(self) -> List<Face> {
   claim every slot in 0..litter_size { @is_favorite[slot] == result.has(@litter.faces[slot]) }
@@ -61,6 +67,13 @@ pub type App {
   // The litter on the screen is the one that its parents remember.
   claim if @history[@at].parent is some(parent) { @history[parent].last_seen == @at }
 
+  // No star waits at an empty place for the next face.
+  claim every node in @history {
+    every place in 0..litter_size {
+      if node.generation.kept_stars[place] { @gallery.places[place] is not none }
+    }
+  }
+
   claim every method { keeps_litters(old @history, @history) }
 
 // Every litter is still there, in the same place and with the same nine faces.
@@ -81,6 +94,7 @@ spec fn only_notes_visit(before: [Node], after: [Node], seen: Size) -> Bool {
 // This and `breed` use no port, such as the clock or Random, so the seed decides every face.
 pub fn App.new(seed: u64) -> App uses nothing {
   claim result.at == 0 and result.history.size == 1 and not result.current().is_favorite.has(true)
+  claim not result.current().kept_stars.has(true)
   claim are_strangers(result.current().litter.faces)
 
   var rng = random.new(seed)
@@ -98,6 +112,7 @@ pub fn App.toggle_favorite(edit self, slot: Slot) {
   claim every i, node in @history {
     node.generation.litter == (old @history)[i].generation.litter
       and node.last_seen == (old @history)[i].last_seen
+      and node.generation.kept_stars == (old @history)[i].generation.kept_stars
   }
 
   // Just that one mark changes.
@@ -112,19 +127,107 @@ pub fn App.toggle_favorite(edit self, slot: Slot) {
   marks[slot] = not marks[slot]
 }
 
-// Takes note of what the gallery holds now.
+// Nothing about any litter has changed, apart from which kept faces are starred for it.
+spec fn differ_only_in_kept_stars(before: [Node], after: [Node]) -> Bool {
+  before.size == after.size and every i, node in before {
+    after[i] == Node {
+      ..node,
+      generation: Generation { ..node.generation, kept_stars: after[i].generation.kept_stars },
+    }
+  }
+}
+
+// Stars or unstars a kept face for the current nine. Returns false if that place is empty.
+pub fn App.toggle_kept(edit self, place: Slot) -> Bool {
+  claim result == (@gallery.places[place] is not none)
+  claim identical(self, App { ..old self, history: @history })
+  claim differ_only_in_kept_stars(old @history, @history)
+
+  // Just that one star changes.
+  claim every i, node in @history {
+    every other in 0..litter_size {
+      (node.generation.kept_stars[other] != (old @history)[i].generation.kept_stars[other])
+        == (result and i == @at and other == place)
+    }
+  }
+
+  if @gallery.places[place] is none { return false }
+  edit stars = @history[@at].generation.kept_stars
+  stars[place] = not stars[place]
+  true
+}
+
+// Takes note of what the gallery holds now, after any number of keeps and drops by any run.
 pub fn App.see_gallery(edit self, now: Gallery) {
-  claim identical(self, App { ..old self, gallery: now })
+  claim identical(self, App { ..old self, gallery: now, history: @history })
+  claim differ_only_in_kept_stars(old @history, @history)
+
+  // In every nine, a star stays just if the very same keeper is still in its place.
+  claim every i, node in @history {
+    every place in 0..litter_size {
+      node.generation.kept_stars[place]
+        == ((old @history)[i].generation.kept_stars[place]
+          and now.places[place] == (old @gallery).places[place])
+    }
+  }
+
+  for edit node in @history {
+    for place in 0..litter_size {
+      if now.places[place] != @gallery.places[place] { node.generation.kept_stars[place] = false }
+    }
+  }
 
   @gallery = now
 }
 
-// Adds a litter and shows it. Returns false if there's no favorite to breed from.
+// The face that's starred for the current nine at this place in the gallery, if there is one.
+spec fn App.starred_keeper(self, place: Slot) -> Face? {
+  if @current().kept_stars[place] { @gallery.places[place]?.face } else { none }
+}
+
+// The current nine's own favorites, and then their starred kept faces.
+pub fn App.parents(self) -> List<Face> {
+  // Each starred face is there. A kept one may give way to one with the same eight features.
+  spec own = @current().favorites()
+  claim own.size <= result.size and result[..own.size] == own
+  claim every place in 0..litter_size {
+    if @starred_keeper(place) is some(kept) {
+      any parent in result { parent.styles == kept.styles }
+    }
+  }
+
+  // No other face is, and none counts twice.
+  claim every parent in result {
+    own.has(parent) or any place in 0..litter_size { @starred_keeper(place) == parent }
+  }
+
+  claim result.all_distinct(face => face.styles)
+
+  // With no kept face starred, the gallery has no say.
+  claim if not @current().kept_stars.has(true) { result == own }
+
+  var chosen = @current().favorites()
+  for place in 0..litter_size {
+    if @current().kept_stars[place] {
+      kept = @gallery.places[place]?.face else panic("an empty place has a star")
+      if chosen.all(parent => parent.styles != kept.styles) { chosen.push(kept) }
+    }
+  }
+
+  chosen
+}
+
+// Adds a litter and shows it. Returns false if there's no parent, or more than nine.
 pub fn App.breed(edit self) -> Bool uses nothing {
   claim never panics
-  claim result == (old self).current().is_favorite.has(true)
+  spec parents = (old self).parents()
+  claim result == (1 <= parents.size <= 9)
+  claim if not (old self).current().kept_stars.has(true) {
+    result == (old self).current().is_favorite.has(true)
+  }
+
   claim if not result { identical(self, old self) }
-  claim @mutation == old @mutation
+  claim @mutation == old @mutation and @gallery == old @gallery
 
   // Every earlier litter is kept as it was, and the parents are one step back.
   claim if result {
@@ -133,11 +236,13 @@ pub fn App.breed(edit self) -> Bool uses nothing {
 
   // The children are the one new litter, and start unmarked.
   claim if result {
-    @at == (old @history).size and @history.size == @at + 1 and not @current().is_favorite.has(true)
+    @at == (old @history).size
+      and @history.size == @at + 1
+      and not @current().is_favorite.has(true)
+      and not @current().kept_stars.has(true)
   }
 
   // Each face that was marked has a child of its own, which shows what sets that face apart.
-  spec parents = (old self).current().favorites()
   claim if result {
     every slot, parent in parents {
       takes_after(@current().litter.faces[slot], parent)
@@ -156,8 +261,8 @@ pub fn App.breed(edit self) -> Bool uses nothing {
     every child in @current().litter.faces { stays_near(child, parents, 1) }
   }
 
-  favorites = @current().favorites()
-  if favorites.is_empty() { return false }
+  favorites = @parents()
+  if not 1 <= favorites.size <= litter_size { return false }
   children = litter.breed(favorites, @mutation, edit @rng)
   (parent, born) = (@at, @history.size)
   depth = @history[parent].depth + 1

@@ -35,9 +35,14 @@ pub fn paint(edit frame: Frame, generation: Generation, blinker: Slot?) {
   paint_cells(edit frame, faces, generation.is_favorite, blinker)
 }
 
-pub fn paint_gallery(edit frame: Frame, gallery: Gallery, blinker: Slot?) {
+pub fn paint_gallery(
+  edit frame: Frame,
+  gallery: Gallery,
+  stars: [Bool; litter_size],
+  blinker: Slot?,
+) {
   faces = gallery.places.map(place => place?.face)
-  paint_cells(edit frame, faces, [false; litter_size], blinker)
+  paint_cells(edit frame, faces, stars, blinker)
 }
 
 fn paint_cells(edit frame: Frame, faces: [Face?], stars: [Bool; litter_size], blinker: Slot?) {

@@ -11,27 +11,37 @@ pub table Prompt | text: Str {
   drop           | "Drop which face? Press 1 to 9, or any other key to cancel."
 }
 
-// The generation, the mutation setting and the list of keys.
+// The generation, its starred kept faces, the mutation setting and the list of keys.
 pub fn keys(app: App, screen: Screen, columns: Int) -> Text {
-  (here, mutation) = (place(app, screen), app.mutation.name)
-  if screen is :gallery {
-    return fit(columns, [
-      [here, "-/+ {mutation}", "d drop", "s save", "g back", "q quit"],
-      [here, mutation, "g back"],
-    ])
-  }
+  fit(columns, match screen {
+    :nine => keys_on_nine(app)
+    :gallery => keys_in_gallery(app)
+  })
+}
 
-  moves = moves_to_tell_of(app, screen)
+fn keys_on_nine(app: App) -> List<List<Text>> {
+  (here, mutation) = (place(app, :nine), app.mutation.name)
+  moves = moves_to_tell_of(app, :nine)
   hints = hints_for([Move.back] + moves)
   one_hint = keys_for([Move.back] + moves) + " move"
-  fit(columns, [
+  [
     [here, "1-9 pick", "space breed", "-/+ mutation: {mutation}", hints, "s save", "q quit"],
     [here, "1-9 pick", "space breed", "-/+ {mutation}", hints, "s save", "q quit"],
     [here, "1-9 pick", "space breed", "-/+ {mutation}", one_hint, "s save", "q quit"],
     [here, "space breed", "-/+ {mutation}", one_hint, "s save", "q quit"],
     [here, "-/+ {mutation}", one_hint, "q quit"],
     [here, mutation, keys_for(moves)],
-  ])
+  ]
+}
+
+fn keys_in_gallery(app: App) -> List<List<Text>> {
+  (here, mutation) = (place(app, :gallery), app.mutation.name)
+  [
+    [here, "1-9 pick", "space breed", "-/+ {mutation}", "d drop", "s save", "g back", "q quit"],
+    [here, "1-9 pick", "-/+ {mutation}", "d drop", "g back"],
+    [here, "-/+ {mutation}", "g back"],
+    [here, mutation],
+  ]
 }
 
 // A message in place of most of the keys.
@@ -41,18 +51,29 @@ pub fn notice(app: App, screen: Screen, message: Str, columns: Int) -> Text {
   fit(columns, [
     [here, message, "-/+ {mutation}", hints_for(moves)],
     [here, message, mutation, keys_for(moves)],
-    [message, keys_for(moves)],
+    [kept(app), message, keys_for(moves)],
   ])
 }
 
 // This tells of no move, since those keys only cancel it.
-pub fn prompt(waiting: Prompt, columns: Int) -> Text { fit(columns, [[waiting.text]]) }
+pub fn prompt(app: App, waiting: Prompt, columns: Int) -> Text {
+  fit(columns, [[kept(app), waiting.text]])
+}
 
-// The gallery names the nine that it was opened from.
+// Says which nine these are, or which the gallery was opened from, and counts their kept parents.
 fn place(app: App, screen: Screen) -> Text {
-  generation = (if screen is :gallery { "Gallery  " } else { "" }) + "Gen {app.generation_number()}"
+  generation = "Gen {app.generation_number()}"
   (number, count) = app.birth_order()
-  if count == 1 { generation } else { "{generation} ({number}/{count})" }
+  joined([
+    if screen is :gallery { "Gallery" } else { "" },
+    if count == 1 { generation } else { "{generation} ({number}/{count})" },
+    kept(app),
+  ])
+}
+
+fn kept(app: App) -> Text {
+  count = app.current().kept_count()
+  if count == 0 { "" } else { "+{count} kept" }
 }
 
 // Those of f, [ and ] that would go somewhere.
@@ -72,11 +93,13 @@ fn keys_for(moves: [Move]) -> Text { moves.map(move => key_for(move)).join(" ") 
 
 fn hints_for(moves: [Move]) -> Text { moves.map(move => "{key_for(move)} {move.name}").join("  ") }
 
+fn joined(parts: [Text]) -> Text { parts.filter(part => not part.is_empty()).join("  ") }
+
 // Returns the first version that fits. If none does, the last loses whole words from its end.
 fn fit(columns: Int, versions: [List<Text>]) -> Text {
   var line = ""
   for parts in versions {
-    line = " " + parts.filter(part => not part.is_empty()).join("  ")
+    line = " " + joined(parts)
     if line.size <= columns { return line }
   }
 

@@ -31,9 +31,11 @@ pub fn show(edit state: State) {
       ui.text("Nine faces need a terminal of at least {grid.min_columns} by {grid.min_rows + 1}.")
       ui.spacer()
     } else {
+      nine = state.app.current()
       ui.canvas((edit frame) => match state.screen {
-        :nine => grid.paint(edit frame, state.app.current(), state.blinker)
-        :gallery => grid.paint_gallery(edit frame, state.app.gallery, state.blinker)
+        :nine => grid.paint(edit frame, nine, state.blinker)
+        :gallery =>
+          grid.paint_gallery(edit frame, state.app.gallery, nine.kept_stars, state.blinker)
       })
     }
 
@@ -61,7 +63,7 @@ fn blink(edit state: State) {
 }
 
 fn status_line(edit state: State, columns: Int) {
-  if state.prompt is some(prompt) { return bar(status.prompt(prompt, columns)) }
+  if state.prompt is some(prompt) { return bar(status.prompt(state.app, prompt, columns)) }
   if state.notice.is_empty() { return bar(status.keys(state.app, state.screen, columns)) }
   bar(status.notice(state.app, state.screen, state.notice, columns))
 
@@ -128,11 +130,7 @@ fn press(edit state: State, key: Key, mods: Mods, height: Height) -> Bool {
 
 fn handle_key(edit state: State, key: Key) {
   match key {
-    :char(' ') | :enter => if not state.app.breed() {
-      state.notice = "Pick a favorite first, with the keys 1 to 9."
-    } else {
-      state.screen = :nine
-    }
+    :char(' ') | :enter => breed(edit state)
     :char('-') | :char('_') | :down => state.app.mutation = state.app.mutation.tamer()
     :char('+') | :char('=') | :up => state.app.mutation = state.app.mutation.wilder()
     :char('s') => state.prompt = :save
@@ -162,10 +160,33 @@ fn handle_key_on_nine(edit state: State, key: Key) {
 }
 
 fn handle_key_in_gallery(edit state: State, key: Key) {
+  if slot_for(key) is some(place) and not state.app.toggle_kept(place) {
+    state.notice = empty_place(place)
+  }
+
   match key {
     :char('g') | :char('b') | :left | :backspace => state.screen = :nine
     :char('d') => state.prompt = :drop
     else => {}
+  }
+}
+
+fn breed(edit state: State) {
+  // Another run may have dropped a starred face, and the parents have to be those that were shown.
+  // A gallery that can't be read doesn't stop breeding, since this run still has the faces.
+  starred = state.app.current().kept_count()
+  if starred > 0 {
+    state.app.see_gallery(gallery_file.load() catch _ { state.app.gallery })
+  }
+
+  if state.app.current().kept_count() < starred {
+    state.notice = "Not bred: another run dropped a starred face."
+  } else if state.app.breed() {
+    state.screen = :nine
+  } else if state.app.parents().is_empty() {
+    state.notice = "Pick a favorite first, with the keys 1 to 9."
+  } else {
+    state.notice = "{state.app.parents().size} favorites are too many: 9 at most."
   }
 }
 

@@ -722,3 +722,124 @@ test "a drop that can't be stored says why, and the face stays" {
   player.expect_refusal("d1", "can't be stored: the disk is full.")
   expect stored_faces() == places_with(player.faces()[..1])
 }
+
+fn takes_after(child: Face, parent: Face) -> Bool {
+  Feature.all.count(feature => child.style(feature) == parent.style(feature)) >= 4
+}
+
+// Expects each of the nine to take after one of these, and each of these to have a child.
+fn Player.expect_children_of(self, parents: [Face]) {
+  expect @faces().all(child => parents.any(parent => takes_after(child, parent)))
+  expect parents.all(parent => @faces().any(child => takes_after(child, parent)))
+}
+
+test "in an empty gallery, each command changes nothing and says so, and nothing is written" {
+  var player = Player(seed: 7)
+  first = player.press("")
+  expect pictures_on(player.press("g")) == pictures_in_gallery([])
+  for keys in ["1", "d1", "s1"] { player.expect_refusal(keys, "Place 1 is empty.") }
+  player.expect_refusal(" ", "Pick a favorite first")
+  expect player.press("g") == first
+  expect player.press("kq") == first and not player.session.has_quit()
+  _ = player.press("q")
+  expect player.session.has_quit() and Fs.changes_tried == 0 and io.list_names(".").is_empty()
+}
+
+test "a walk that keeps faces from two litters, breeds with one of them, and drops it" {
+  var player = Player(seed: 7)
+  first = copy player.faces()
+  unmarked_a = faces_of(player.press("27 "))
+  a = copy player.faces()
+  expect player.fingerprint() == "2f13b7bb"
+  expect player.press("k7").contains("Kept face 7 in place 1.")
+  player.expect_at("", unmarked_a, "Gen 2")
+  expect player.press("bk4").contains("Kept face 4 in place 2.")
+  player.expect_refusal("k4", "already kept, in place 2.")
+  var gallery = player.press("g")
+  expect pictures_on(gallery) == pictures_in_gallery([a[6], first[3]]) and not gallery.contains("★")
+
+  // The stars in the gallery belong to the nine that it was opened from.
+  marked_a = faces_of(player.press("gf3"))
+  expect starred_numbers(player.press("g2")) == [2]
+  player.expect_at("g", marked_a, "Gen 2  +1 kept")
+  expect starred_numbers(player.press("")) == [3]
+  children = player.press(" ")
+  expect children.contains(" Gen 3  ")
+    and not children.contains("★")
+    and not children.contains("kept")
+  player.expect_children_of([a[2], first[3]])
+  player.expect_at("b", marked_a, "Gen 2  +1 kept")
+  second_try = faces_of(player.press(" "))
+  player.expect_at("", second_try, "Gen 3 (2/2)")
+  player.expect_children_of([a[2], first[3]])
+
+  // The star goes with the face, and its litters stay.
+  expect pictures_on(player.press("bgd2")) == pictures_in_gallery([a[6]])
+  player.expect_at("g", marked_a, "Gen 2")
+  expect not player.press("").contains("kept")
+  expect player.press("k5").contains("Kept face 5 in place 2.")
+  gallery = player.press("g")
+  expect pictures_on(gallery) == pictures_in_gallery([a[6], a[4]]) and not gallery.contains("★")
+  player.expect_at("bf", second_try, "Gen 3 (2/2)")
+}
+
+test "ten favorites are refused, but a face that's starred twice counts once" {
+  var player = Player(seed: 7)
+  first = copy player.faces()
+  _ = player.press("k1k2k3k4k5k6k7k8k927 ")
+  a = copy player.faces()
+  player.expect_refusal("k1", "the gallery is full")
+  expect player.press("1g123456789").contains("+9 kept")
+  player.expect_refusal(" ", "10 favorites are too many")
+  expect player.state.app.history.size == 2
+  expect status_of(player.press("9 ")).starts_with(" Gen 3  ")
+  player.expect_children_of([a[0]] + first[..8])
+  expect status_of(player.press("bbg123456789 ")).starts_with(" Gen 2 (2/2)  ")
+  player.expect_children_of(first)
+}
+
+test "kept faces breed just as they would have as the nine's own favorites" {
+  var direct = Player(), keeper = Player()
+  expect keeper.press("k2k7" + each("g12 ", "2g2 ", "27g12g ", "2g12\r")) == direct.press("27 ")
+}
+
+test "keeping, dropping and looking have no effect on what's bred" {
+  var direct = Player(), keeper = Player()
+  expect keeper.press("k1k2g11d2g27 k3gs1bk3 4gd1 ") == direct.press("27 4 ")
+}
+
+test "Space breeds nothing if another run has dropped a starred face, and no star passes on" {
+  var player = Player(seed: 7), other = Player(seed: each(7, 8))
+  first = copy player.faces()
+  _ = player.press("k1k2g12 g1bb" + each("", "g"))
+  _ = other.press("gd1g" + each("", "k1", "k3"))
+  screen = player.press(" ")
+  expect screen.contains("another run dropped a starred face") and screen.contains("+1 kept")
+  expect status_of(player.press(" ")).starts_with(" Gen 2 (2/2)  ")
+  player.expect_children_of([first[1]])
+  expect not player.press("[").contains("kept")
+}
+
+test "starred faces still breed once the stored gallery is damaged" {
+  var player = Player()
+  parent = player.faces()[4]
+  _ = player.press("k5g1g")
+  io.save("kept-faces.dat", "hello")
+  expect status_of(player.press(" ")).starts_with(" Gen 2  ")
+  player.expect_children_of([parent])
+}
+
+test "no hint, message or prompt crowds out the count of starred kept faces" {
+  (generation, older, newer) = each((1, 0, 0), (100, 9, 2))
+  var player = player_at(generation, older, newer, has_children: true)
+  _ = player.press("k1k2g12")
+  Fs.free_bytes = 0
+  _ = player.press(each("", "3", "d", "d1", "s1", "g", "gk", "gk1", "gk3", "gs", "gs1"))
+  roomy = player.status_at(200)
+  for columns in 36..120 {
+    line = player.status_at(columns)
+    expect line.contains(" +2 kept")
+      and line.words().all(word => roomy.words().has(word) or word == "move")
+    if columns >= 77 { expect line.contains(player.state.notice) }
+  }
+}
