@@ -9,6 +9,7 @@ pub table Prompt | text: Str {
   save           | "Save which face? Press 1 to 9, or any other key to cancel."
   keep           | "Keep which face? Press 1 to 9, or any other key to cancel."
   drop           | "Drop which face? Press 1 to 9, or any other key to cancel."
+  help           | "Press any key to close this page."
 }
 
 // The generation, its starred kept faces, the mutation setting and the list of keys.
@@ -19,17 +20,23 @@ pub fn keys(app: App, screen: Screen, columns: Int) -> Text {
   })
 }
 
+// The page of help tells of any key that there's no room for.
+const last_hints = "? help  q quit"
+
 fn keys_on_nine(app: App) -> List<List<Text>> {
   (here, mutation) = (place(app, :nine), app.mutation.name)
   moves = moves_to_tell_of(app, :nine)
   hints = hints_for([Move.back] + moves)
   one_hint = keys_for([Move.back] + moves) + " move"
+  in_full = "-/+ mutation: {mutation}"
   [
-    [here, "1-9 pick", "space breed", "-/+ mutation: {mutation}", hints, "s save", "q quit"],
-    [here, "1-9 pick", "space breed", "-/+ {mutation}", hints, "s save", "q quit"],
-    [here, "1-9 pick", "space breed", "-/+ {mutation}", one_hint, "s save", "q quit"],
-    [here, "space breed", "-/+ {mutation}", one_hint, "s save", "q quit"],
-    [here, "-/+ {mutation}", one_hint, "q quit"],
+    [here, "1-9 pick", "space breed", in_full, hints, "k keep", "g gallery", "s save", last_hints],
+    [here, "1-9 pick", "space breed", in_full, hints, "s save", last_hints],
+    [here, "1-9 pick", "space breed", "-/+ {mutation}", hints, "s save", last_hints],
+    [here, "1-9 pick", "space breed", "-/+ {mutation}", one_hint, "s save", last_hints],
+    [here, "space breed", "-/+ {mutation}", one_hint, "s save", last_hints],
+    [here, "space breed", "-/+ {mutation}", one_hint, last_hints],
+    [here, "-/+ {mutation}", one_hint, last_hints],
     [here, mutation, keys_for(moves)],
   ]
 }
@@ -37,9 +44,10 @@ fn keys_on_nine(app: App) -> List<List<Text>> {
 fn keys_in_gallery(app: App) -> List<List<Text>> {
   (here, mutation) = (place(app, :gallery), app.mutation.name)
   [
-    [here, "1-9 pick", "space breed", "-/+ {mutation}", "d drop", "s save", "g back", "q quit"],
-    [here, "1-9 pick", "-/+ {mutation}", "d drop", "g back"],
-    [here, "-/+ {mutation}", "g back"],
+    [here, "1-9 pick", "space breed", "-/+ {mutation}", "d drop", "s save", "g back", last_hints],
+    [here, "1-9 pick", "space breed", "-/+ {mutation}", "d drop", "g back", "? help"],
+    [here, "1-9 pick", "-/+ {mutation}", "d drop", "g back", "? help"],
+    [here, "-/+ {mutation}", "g back", "? help"],
     [here, mutation],
   ]
 }

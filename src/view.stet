@@ -6,6 +6,7 @@ import ./app { App, keeps_litters }
 import ./face { Face }
 import ./gallery_file { Failure }
 import ./grid
+import ./help
 import ./litter { Slot, litter_size }
 import ./portrait { Height }
 import ./status { Prompt, Screen }
@@ -27,7 +28,9 @@ pub data State {
 pub fn show(edit state: State) {
   ui.with_size((columns, rows) => {
     grid_rows = rows - 1  // The last is the status line.
-    if columns < grid.min_columns or grid_rows < grid.min_rows {
+    if state.prompt == :help {
+      ui.canvas((edit frame) => help.paint(edit frame))
+    } else if columns < grid.min_columns or grid_rows < grid.min_rows {
       ui.text("Nine faces need a terminal of at least {grid.min_columns} by {grid.min_rows + 1}.")
       ui.spacer()
     } else {
@@ -102,9 +105,9 @@ fn press(edit state: State, key: Key, mods: Mods, height: Height) -> Bool {
     state.prompt is none and state.screen == old state.screen and state.app.at == old state.app.at
   }
 
-  // Only a number changes anything there, and at the save prompt nothing does.
+  // Only a number that keeps or drops a face changes anything there.
   spec answered = if mods is :plain and slot_for(key) is not none { old state.prompt } else { none }
-  claim if old state.prompt is not none and answered is none | some(:save) {
+  claim if old state.prompt is not none and answered is none | some(:save | :help) {
     identical(state.app, old state.app)
   }
 
@@ -123,6 +126,7 @@ fn press(edit state: State, key: Key, mods: Mods, height: Height) -> Bool {
     some(:save) => finish_saving(edit state, key, height)
     some(:keep) => finish_keeping(edit state, key)
     some(:drop) => finish_dropping(edit state, key)
+    some(:help) => {}
   }
 
   true
@@ -134,6 +138,7 @@ fn handle_key(edit state: State, key: Key) {
     :char('-') | :char('_') | :down => state.app.mutation = state.app.mutation.tamer()
     :char('+') | :char('=') | :up => state.app.mutation = state.app.mutation.wilder()
     :char('s') => state.prompt = :save
+    :char('?') => state.prompt = :help
     :char('q') => ui.quit()
     else => match state.screen {
       :nine => handle_key_on_nine(edit state, key)

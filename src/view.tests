@@ -107,7 +107,7 @@ test "every notice stays for 4 s from its own key, whatever came before" {
 }
 
 test "- and + make mutation tamer and wilder, and stop at the ends" {
-  var player = Player()
+  var player = Player((88, 24))
   expect player.press("").contains("mutation: lively")
   expect player.press("+").contains("mutation: wild")
   expect player.press("=++").contains("mutation: feral")
@@ -298,7 +298,7 @@ test "a key that has no command changes nothing" {
 }
 
 test "going back and forward leaves the mutation setting alone" {
-  var player = Player()
+  var player = Player((88, 24))
   _ = player.press("-1 ++")
   expect player.press("b0").contains("Gen 1  1-9 pick  space breed  -/+ wild  b back  f forward")
   expect player.press("+f").contains("Gen 2  1-9 pick  space breed  -/+ mutation: feral")
@@ -493,7 +493,28 @@ test "a save that fails says so, and the faces stay" {
 
 test "every key is listed on the narrowest terminal" {
   var player = Player((77, 22))
-  expect player.press("").contains("s save  q quit")
+  expect player.press("").contains("s save  ? help  q quit")
+
+  // No line of the page is cut, at its end or at the bottom of the screen.
+  page = player.press(each("?", "g?"))
+  expect page.starts_with(help_at((200, 60)))
+  words = page.replace(",", " ").words().list()
+  keys = "1 9 Space Enter - _ Down + = Up s ? q b Left (Backspace f Right [ ] k g d"
+  for key in keys.words() { expect words.has(key) }
+}
+
+// The page of help, without the blank rows and the status line below it.
+fn help_at(size: (Int, Int)) -> Text {
+  var player = Player(size)
+  player.press("?").cut_last('\n').0.trim_end()
+}
+
+test "any key closes the help, and does nothing else" {
+  var player = Player()
+  before = player.press("k11" + each("", "g1"))
+  expect player.press("?").contains("Press any key to close")
+  expect player.press(each("?", "\x1b", " ", "1", "g", "q", "\x07")) == before
+  expect not player.session.has_quit()
 }
 
 test "the status line tells of f when there are children to go to" {
@@ -564,6 +585,7 @@ test "at any width, the status line has whole words, and what matters most while
   for columns in 1..120 {
     line = player.status_at(columns)
     expect line.words().all(word => roomy.words().has(word) or word == "move")
+    if keys == "" and columns >= 77 { expect line.contains("? help") }
     if keys == "s" { continue }  // Every other key only cancels the prompt.
     if columns >= 77 or (notice.is_empty() and columns >= 32) {
       expect vital.all(words => "{line} ".contains(" {words} ")) and line.contains(notice)
@@ -571,17 +593,25 @@ test "at any width, the status line has whole words, and what matters most while
   }
 }
 
-test "hints are shortened before any is dropped" {
+test "hints are shortened before any is dropped, apart from those for k and g" {
   var player = player_at(2, 1, 1, has_children: true)
   (columns, hints) = each(
     (
-      120,
-      "1-9 pick  space breed  -/+ mutation: lively  b back  f forward  [ older  ] newer  s save  q quit",
+      140,
+      "1-9 pick  space breed  -/+ mutation: lively  b back  f forward  [ older  ] newer  k keep  g gallery  s save  ? help  q quit",
     ),
-    (100, "1-9 pick  space breed  -/+ lively  b back  f forward  [ older  ] newer  s save  q quit"),
-    (77, "1-9 pick  space breed  -/+ lively  b f [ ] move  s save  q quit"),
-    (76, "space breed  -/+ lively  b f [ ] move  s save  q quit"),
-    (60, "-/+ lively  b f [ ] move  q quit"),
+    (
+      128,
+      "1-9 pick  space breed  -/+ mutation: lively  b back  f forward  [ older  ] newer  s save  ? help  q quit",
+    ),
+    (
+      108,
+      "1-9 pick  space breed  -/+ lively  b back  f forward  [ older  ] newer  s save  ? help  q quit",
+    ),
+    (85, "1-9 pick  space breed  -/+ lively  b f [ ] move  s save  ? help  q quit"),
+    (84, "space breed  -/+ lively  b f [ ] move  s save  ? help  q quit"),
+    (68, "space breed  -/+ lively  b f [ ] move  ? help  q quit"),
+    (60, "-/+ lively  b f [ ] move  ? help  q quit"),
     (40, "lively  f [ ]"),
   )
 
@@ -834,12 +864,14 @@ test "no hint, message or prompt crowds out the count of starred kept faces" {
   var player = player_at(generation, older, newer, has_children: true)
   _ = player.press("k1k2g12")
   Fs.free_bytes = 0
-  _ = player.press(each("", "3", "d", "d1", "s1", "g", "gk", "gk1", "gk3", "gs", "gs1"))
+  keys = each("", "3", "d", "d1", "s1", "?", "g", "gk", "gk1", "gk3", "gs", "gs1")
+  _ = player.press(keys)
   roomy = player.status_at(200)
   for columns in 36..120 {
     line = player.status_at(columns)
     expect line.contains(" +2 kept")
       and line.words().all(word => roomy.words().has(word) or word == "move")
     if columns >= 77 { expect line.contains(player.state.notice) }
+    if columns >= 77 and keys is "" | "g" { expect line.contains("? help") }
   }
 }
