@@ -1,9 +1,14 @@
 // These tests play the whole program, from its command line, on a simulated machine.
+import random
 import extra/tui
-import server/scenarios { HostProcess, becomes_true, start_command }
+import server/scenarios {
+  HostProcess, becomes_true, read_file, read_file_bytes, start_command, write_file,
+}
 import ./app { App }
+import ./face { Face }
+import ./litter
 import ./main
-import ./screens { pictures_of, pictures_on }
+import ./screens { pictures_in_gallery, pictures_of, pictures_on }
 
 fn screen_of(program: HostProcess) -> Text {
   var pane = tui.Pane.new(80, 24, 0)
@@ -55,5 +60,101 @@ test "a seed that isn't a whole number is refused" with scenarios {
   scenarios.run(main.main, autostart: false, () => {
     program = start_command("--seed={seed}", has_terminal: true)
     expect program.wait_for_exit(1s) == 2 and program.terminal_output().contains("--seed")
+  })
+}
+
+// Types the keys, and waits for the screen to say this.
+fn press(program: HostProcess, keys: Str, words: Str) {
+  program.type_text(keys)
+  expect becomes_true(3s, () => screen_of(program).contains(words))
+}
+
+fn expect_gallery(program: HostProcess, faces: [Face?]) {
+  expect becomes_true(1s, () => pictures_on(screen_of(program)) == pictures_in_gallery(faces))
+  expect not screen_of(program).contains("★")
+}
+
+fn first_nine(seed: u64) -> List<Face> { App.new(seed).current().litter.faces }
+
+// What 2, 7 and Space give with seed 7.
+fn litter_a() -> App {
+  var app = App.new(7)
+  app.toggle_favorite(1)
+  app.toggle_favorite(6)
+  expect app.breed()
+  app
+}
+
+test "the gallery outlasts a kill or a power cut, and its faces breed in the next run"
+    with scenarios {
+  is_power_cut = each(false, true)
+  scenarios.run(main.main, autostart: false, () => {
+    a = litter_a().current().litter.faces
+    first = start_faces("--seed 7")
+    press(first, "27 s7k7bk4ggf3g2g b bgd2gk5", "Kept face 5 in place 2.")
+    if is_power_cut { scenarios.power_loss() } else { first.signal(:kill) }
+
+    second = start_faces("--seed 8")
+    expect comes_to_show(second, App.new(8))
+    press(second, "g", "Gallery")
+    expect_gallery(second, [a[6], a[4]])
+    press(second, "s1", "Saved face 1 as face-2.txt")
+    expect read_file("face-2.txt") == read_file("face-1.txt")
+
+    press(second, "1 ", " Gen 2  ")
+    var rng = random.new(8)
+    _ = litter.strangers(edit rng)
+    children = pictures_of(litter.breed([a[6]], :lively, edit rng).faces)
+    expect becomes_true(1s, () => pictures_on(screen_of(second)) == children)
+  })
+}
+
+test "two runs share a gallery, and neither drops a face that it hasn't shown" with scenarios {
+  scenarios.run(main.main, autostart: false, () => {
+    (first, second) = (start_faces("--seed 7"), start_faces("--seed 8"))
+    press(first, "k1", "in place 1.")
+    press(second, "k1", "in place 2.")
+    for program in [first, second] {
+      press(program, "g", "Gallery")
+      expect_gallery(program, [first_nine(7)[0], first_nine(8)[0]])
+    }
+
+    press(second, "d1gk3", "Kept face 3 in place 1.")
+    expect_gallery(first, [first_nine(7)[0], first_nine(8)[0]])
+    press(first, "d1", "already dropped")
+    press(second, "g", "Gallery")
+    for program in [first, second] {
+      expect_gallery(program, [first_nine(8)[2], first_nine(8)[0]])
+    }
+  })
+}
+
+test "three runs that keep three faces each, all at once, fill the gallery" with scenarios {
+  scenarios.run(main.main, autostart: false, () => {
+    seeds: List<u64> = [7, 8, 9]
+    programs = seeds.map(seed => start_faces("--seed {seed}"))
+    for program in programs { program.type_text("k1k2k3") }
+    for program in programs { press(program, "", "Kept face 3") }
+    press(programs[0], "g", "Gallery")
+    kept = pictures_of(seeds.flat_map(seed => copy first_nine(seed)[..3])).sorted()
+    expect becomes_true(1s, () => pictures_on(screen_of(programs[0])).sorted() == kept)
+  })
+}
+
+test "a run that finds the gallery overwritten says so, breeds, and leaves it" with scenarios {
+  scenarios.run(main.main, autostart: false, () => {
+    first = start_faces("--seed 7")
+    first.type_text("k1q")
+    expect first.wait_for_exit(1s) == 0 and read_file_bytes("kept-faces.dat") is not none
+    write_file("kept-faces.dat", "hello")
+
+    second = start_faces("--seed 7")
+    press(second, "g", "The gallery can't be read")
+    press(second, "k", "Keep which face?")
+    press(second, "1", "The gallery can't be read")
+    second.type_text("27 ")
+    expect comes_to_show(second, litter_a())
+    second.type_text("q")
+    expect second.wait_for_exit(1s) == 0 and read_file("kept-faces.dat") == "hello"
   })
 }

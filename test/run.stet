@@ -1,6 +1,7 @@
 // Types into the built program, PROGRAM, on a terminal of its own, and checks what it draws.
 //
-// Keep this to starting, a few keys, a long family and quitting. Test screens with a ui.Session.
+// Keep this to starting, a few keys, a long family, a full gallery and quitting. Test screens with
+// a ui.Session.
 import exec
 import io
 import net
@@ -43,6 +44,13 @@ fn main() {
   wait_for(terminal, edit screen, "Gen 2 (2/2)")
   terminal.add(("1 ".repeat(998) + "b [").bytes)
   wait_for(terminal, edit screen, "Gen 1000 (1/2)")
+  terminal.add("k1k2k3k4k5k6k7k8k9g123456789".bytes)
+  wait_for(terminal, edit screen, "Gallery  Gen 1000 (1/2)  +9 kept")
+  terminal.add(" bgd5".bytes)
+  wait_for(terminal, edit screen, "+8 kept  Dropped the face in place 5.")
+  terminal.add("gf".bytes)
+  wait_for(terminal, edit screen, "Gen 1001")
+  if io.list_names(".") != ["face-1.txt", "kept-faces.dat"] { panic("it left other files") }
   terminal.add("q".bytes)
 
   // Read to the end, since it can't end while the terminal's buffer is full.
