@@ -16,6 +16,7 @@ pub fn Generation.kept_count(self) -> Int { @kept_stars.count(is_starred => is_s
 pub fn Generation.favorites(self) -> List<Face> {
   claim every slot in 0..litter_size { @is_favorite[slot] == result.has(@litter.faces[slot]) }
   claim every face in result { @litter.faces.has(face) }
+  claim result.size <= litter_size
 
   // A favorite that was listed twice would seem to have no feature of its own.
   claim result.all_distinct(face => face.styles)
@@ -172,16 +173,27 @@ pub fn App.see_gallery(edit self, now: Gallery) {
   }
 
   for edit node in @history {
-    for place in 0..litter_size {
-      if now.places[place] != @gallery.places[place] { node.generation.kept_stars[place] = false }
-    }
+    node.generation.kept_stars = lasting_stars(node.generation.kept_stars, @gallery, now)
   }
 
   @gallery = now
 }
 
+fn lasting_stars(stars: [Bool; litter_size], was: Gallery, now: Gallery) -> [Bool; litter_size] {
+  claim every place in 0..litter_size {
+    result[place] == (stars[place] and now.places[place] == was.places[place])
+  }
+
+  var lasting = stars
+  for place in 0..litter_size {
+    lasting[place] = stars[place] and now.places[place] == was.places[place]
+  }
+
+  lasting
+}
+
 // The face that's starred for the current nine at this place in the gallery, if there is one.
-spec fn App.starred_keeper(self, place: Slot) -> Face? {
+pub spec fn App.starred_keeper(self, place: Slot) -> Face? {
   if @current().kept_stars[place] { @gallery.places[place]?.face } else { none }
 }
 

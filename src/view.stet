@@ -87,6 +87,9 @@ fn slot_for(key: Key) -> Slot? {
 
 // The face under that number on the screen, or none at an empty place in the gallery.
 fn face_at(state: State, slot: Slot) -> Face? {
+  claim if state.screen is :nine { result == state.app.current().litter.faces[slot] }
+  claim if state.screen is :gallery { result == state.app.gallery.places[slot]?.face }
+
   match state.screen {
     :nine => state.app.current().litter.faces[slot]
     :gallery => state.app.gallery.places[slot]?.face
@@ -177,14 +180,23 @@ fn handle_key_in_gallery(edit state: State, key: Key) {
 }
 
 fn breed(edit state: State) {
-  // Another run may have dropped a starred face, and the parents have to be those that were shown.
-  // A gallery that can't be read doesn't stop breeding, since this run still has the faces.
-  starred = state.app.current().kept_count()
-  if starred > 0 {
+  // The parents are those that were starred on the screen, whatever other runs have done since.
+  claim before App.breed(app) {
+    app.current() == (old state).app.current() and every place in 0..litter_size {
+      app.starred_keeper(place) == (old state).app.starred_keeper(place)
+    }
+  }
+
+  claim never uses files except [files.read]
+
+  // Another run may have dropped a starred face. A gallery that can't be read doesn't stop
+  // breeding, since this run still has the faces.
+  stars = state.app.current().kept_stars
+  if stars.has(true) {
     state.app.see_gallery(gallery_file.load() catch _ { state.app.gallery })
   }
 
-  if state.app.current().kept_count() < starred {
+  if state.app.current().kept_stars != stars {
     state.notice = "Not bred: another run dropped a starred face."
   } else if state.app.breed() {
     state.screen = :nine
