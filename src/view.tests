@@ -168,13 +168,24 @@ test "a seed and the keys breed the faces that they always have" {
   expect fingerprints.join(" ") == "21c66428 2f13b7bb 32de8ee8 89920753 07bf3daf 7158760a b7c0c724"
 }
 
-type Step = pick(Slot) | breed | breed_again | back | forward | older | newer | wilder
+type Step =
+  | pick(Slot)
+  | breed
+  | breed_again
+  | back
+  | forward
+  | older
+  | newer
+  | wilder
+  | keep(Slot)
+  | star(Slot)
+  | drop(Slot)
 
 // What a player would write down about nine faces. Litters are counted from 1.
-type Seen { faces: Text, litters: Int = 0, last_seen: Int = 0 }
+type Seen { faces: Text, litters: Int = 0, last_seen: Int = 0, stars: List<Slot> = [] }
 
 // A model of the family. A litter's path is its ancestors' numbers and then its own.
-type Family { seen: Map<List<Int>, Seen>, path: List<Int> = [] }
+type Family { seen: Map<List<Int>, Seen>, path: List<Int> = [], kept: [Face?; 9] = [none; 9] }
 
 fn Family.at(self, path: [Int]) -> edit Seen { @seen.get(path) else panic("nobody is at {path}") }
 fn Family.here(self) -> read Seen { @at(@path) }
@@ -194,9 +205,47 @@ fn Family.step_aside(edit self, by: Int) {
 }
 
 fn Family.place(self) -> Text {
+  count = @here().stars.size
+  @generation() + if count > 0 { "  +{count} kept" } else { "" }
+}
+
+fn Family.generation(self) -> Text {
   number = @path.last() else return "Gen 1"
   count = @parents().litters
   "Gen {@path.size + 1}" + if count > 1 { " ({number}/{count})" } else { "" }
+}
+
+fn Family.keep(edit self, face: Face) {
+  if @kept.any(other => other?.styles == face.styles) { return }
+  @kept[@kept.find_where(other => other is none) else return] = face
+}
+
+fn Family.star(edit self, place: Slot) {
+  edit stars = @at(copy @path).stars
+  if stars.has(place) {
+    stars.retain(other => other != place)
+  } else if @kept[place] is not none {
+    stars.push(place)
+  }
+}
+
+fn Family.drop(edit self, place: Slot) {
+  @kept[place] = none
+  for path in @seen.keys() { @at(path).stars.retain(other => other != place) }
+}
+
+// The faces that are starred for the nine that are here, which are these.
+fn Family.favorites(self, nine: [Face]) -> List<Face> {
+  starred_numbers(@here().faces + "\nstatus").map(number => nine[number - 1])
+    + @here().stars.filter_map(place => @kept[place])
+}
+
+// Types the keys in the gallery, expects it to look like the model's, and leaves it.
+fn Player.visit_gallery(edit self, keys: Str, family: Family) {
+  screen = @press("g" + keys)
+  expect pictures_on(screen) == pictures_in_gallery(family.kept)
+  expect starred_numbers(screen) == family.here().stars.map(place => place + 1).sorted()
+  _ = @press("g")
 }
 
 // Takes the step in both the program and the model.
@@ -205,8 +254,10 @@ fn take_step(edit player: Player, edit family: Family, step: Step) {
     :pick(slot) => family.at(copy family.path).faces = faces_of(player.press("{slot + 1}"))
     :wilder => _ = player.press("+")
     :breed => {
+      favorites = family.favorites(player.faces())
       faces = faces_of(player.press(" "))
-      if family.here().faces.contains("★") {
+      if 1 <= Set.of(favorites.map(face => face.styles)).size <= 9 {
+        player.expect_children_of(favorites)
         family.at(copy family.path).litters += 1
         family.enter(family.here().litters)
         family.seen[family.path] = Seen { faces }
@@ -231,6 +282,18 @@ fn take_step(edit player: Player, edit family: Family, step: Step) {
       _ = player.press("]")
       family.step_aside(1)
     }
+    :keep(slot) => {
+      family.keep(player.faces()[slot])
+      _ = player.press("k{slot + 1}")
+    }
+    :star(place) => {
+      family.star(place)
+      player.visit_gallery("{place + 1}", family)
+    }
+    :drop(place) => {
+      family.drop(place)
+      player.visit_gallery("d{place + 1}", family)
+    }
   }
 
   player.expect_at("", family.here().faces, family.place())
@@ -239,6 +302,7 @@ fn take_step(edit player: Player, edit family: Family, step: Step) {
 test "whatever is pressed, each litter can be reached, and looks as it was left" (
   steps: List<Step>,
 ) {
+  set_time_limit(120s)
   var player = Player()
   var family = Family {
     seen: Map.of_pairs([(List<Int>(), Seen { faces: faces_of(player.press("")) })]),
@@ -246,7 +310,10 @@ test "whatever is pressed, each litter can be reached, and looks as it was left"
 
   // Start with cousins, since few random walks would breed any.
   opening: List<Step> = [:pick(0), :breed, :pick(1), :breed, :back, :breed_again, :pick(2), :breed]
-  for step in opening + steps.first_items(40) { take_step(edit player, edit family, step) }
+
+  // The same goes for a gallery that has faces to star and drop.
+  keeps = List.filled_by(7, slot => Step.keep(slot))
+  for step in opening + keeps + steps.first_items(55) { take_step(edit player, edit family, step) }
 
   for path, seen in family.seen {
     var keys = "b".repeat(family.path.size)
@@ -256,6 +323,7 @@ test "whatever is pressed, each litter can be reached, and looks as it was left"
 
     family.path = path
     player.expect_at(keys, seen.faces, family.place())
+    player.visit_gallery("", family)
   }
 }
 
