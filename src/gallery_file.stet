@@ -26,12 +26,18 @@ pub type Failure =
 pub fn load() -> Gallery {
   claim never uses files except [files.read]
 
-  contents = io.read(path, max_bytes) catch e {
+  contents = read_file() catch e {
     if e.reason is :missing { return Gallery.empty() }
     fail Failure.unreadable(e.reason)
   }
 
   decode(contents) else fail Failure.damaged
+}
+
+fn read_file() -> List<u8> {
+  // Reading a named pipe would freeze the screen until something wrote to it.
+  if io.stat(path) is some(stat) and stat.kind is not :file { fail io.error(path, :not_file) }
+  io.read(path, max_bytes)
 }
 
 // Returns the gallery as it is afterward, and what became of the face.

@@ -1,3 +1,4 @@
+import file_details
 import sim
 import system { FakeDisk }
 import tasks
@@ -47,6 +48,12 @@ test "a file that can't be read isn't taken for an empty gallery" {
   Fs.read.answer_next(:failed(:denied))
   expect keep(uniform(2)) fails Failure.unreadable(:denied)
   expect stored_styles() == padded([1])
+}
+
+test "a pipe in the file's place is refused without being read" {
+  file_details.make_pipe(path, 0x1a4)
+  expect load() fails Failure.unreadable(:not_file)
+  expect Fs.read never called
 }
 
 // Keeps a third face beside two, or drops the first of them. Returns the styles that it expects.
