@@ -46,7 +46,7 @@ fn keys_in_gallery(app: App) -> List<List<Text>> {
   [
     [here, "1-9 pick", "space breed", "-/+ {mutation}", "d drop", "s save", "g back", last_hints],
     [here, "1-9 pick", "space breed", "-/+ {mutation}", "d drop", "g back", "? help"],
-    [here, "1-9 pick", "-/+ {mutation}", "d drop", "g back", "? help"],
+    [here, "space breed", "-/+ {mutation}", "d drop", "g back", "? help"],
     [here, "-/+ {mutation}", "g back", "? help"],
     [here, mutation],
   ]

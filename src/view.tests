@@ -943,3 +943,10 @@ test "no hint, message or prompt crowds out the count of starred kept faces" {
     if columns >= 77 and keys is "" | "g" { expect line.contains("? help") }
   }
 }
+
+test "the narrowest gallery tells how to star a face, and then how to breed it" {
+  var player = Player((77, 22))
+  hints = "space breed  -/+ lively  d drop  g back  ? help"
+  expect status_of(player.press("k1g")).trim_end() == " Gallery  Gen 1  1-9 pick  {hints}"
+  expect status_of(player.press("1")).trim_end() == " Gallery  Gen 1  +1 kept  {hints}"
+}
