@@ -108,6 +108,16 @@ test "a place that's reported after a crash survives a power cut" {
   expect found == padded([1, 2, 3]) or (reported is none and found == padded([1, 2]))
 }
 
+test "a keep that its own run never synced survives a power cut, once another reports it" {
+  var gallery = Gallery.empty()
+  _ = gallery.keep(uniform(1))
+  io.save("new", encode(gallery))
+  io.rename("new", path, durable: false)
+  expect keep(uniform(1)).1 == :already_at(0)
+  Disk.restart(each(0..10))
+  expect stored_styles() == padded([1])
+}
+
 test "runs that keep and drop at once never undo each other" {
   first = keep_two()
   styles: List<Style> = [3, 4, 5, 5]
