@@ -31,28 +31,28 @@ None.
 - "No two alike" wins over the mutation setting. If the favorites are too alike to give nine
   different children, some get a step to a neighboring style, in one feature or in two, even at the
   tamest. So with a single favorite, tame, gentle and lively differ little.
-- Breeding with no favorite, or with more than nine, changes nothing, and says so. New children start
-  unmarked, and with no kept face starred.
+- Breeding with no favorite, or with more than nine, changes nothing, and says so. New children
+  start unmarked, and with no kept face starred.
 - Favorites with the same eight features count as one, and the nine's own face is the one that
   breeds. Their own favorites lead the first children, and kept faces follow in order of place.
 - Breeding from nine faces that already have children adds another litter, without asking, even from
   the same favorites. They're numbered in the order of their birth, whichever favorites each had.
 - `[` and `]` stay among the litters of the same nine, and don't wrap. Each nine remembers which of
   its litters I saw last, for `f`. A move with nowhere to go changes nothing, and says so.
-- Each litter keeps its own marks. Moving about changes no face, mark or mutation setting, and has no
-  effect on what's bred later, beyond choosing the parents.
+- Each litter keeps its own marks. Moving about changes no face, mark or mutation setting, and has
+  no effect on what's bred later, beyond choosing the parents.
 - A generation's number is its distance from the first, plus one. The status line adds the litter's
   number only if the same nine have several, as in "Gen 2 (1/3)".
-- The status line tells of `f`, `[` and `]` whenever they'd go somewhere. If it's too long, hints are
-  shortened or dropped whole. No word is cut, nor the generation, litter number, count of starred
-  kept faces or mutation setting. A terminal that's too narrow even for those loses whole words from
-  the end. From 77 columns, the hints always include `?`.
+- The status line tells of `f`, `[` and `]` whenever they'd go somewhere. If it's too long, hints
+  are shortened or dropped whole. No word is cut, nor the generation, litter number, count of
+  starred kept faces or mutation setting. A terminal that's too narrow even for those loses whole
+  words from the end. From 77 columns, the hints always include `?`.
 - "+2 kept" counts stars, even one on a face that the nine have too. It stays during a message, a
   prompt or the help.
 - Litters and stars last until the program ends. Only saved portraits and the gallery outlive it.
 - Keeping a face whose eight features are kept already names that place, even in a full gallery.
-- Choosing an empty place changes nothing, and says so. `k`, `f`, `[` and `]` are silently ignored in
-  the gallery, as `d` is outside it. `-` and `+` work on both screens.
+- Choosing an empty place changes nothing, and says so. `k`, `f`, `[` and `]` are silently ignored
+  in the gallery, as `d` is outside it. `-` and `+` work on both screens.
 - Keeping, dropping and looking have no effect on what's bred, beyond choosing the parents.
 - A run learns what other runs have kept and dropped when it opens the gallery, keeps, drops, or
   breeds with a kept face starred. If Space then finds that a starred face was dropped, it takes the
@@ -64,12 +64,14 @@ None.
   put back, the message says that the change is in doubt.
 - A portrait is saved at the height that it has on the screen, with its eyes open. A save that fails
   says why, and the program goes on.
-- Any key but 1 to 9 cancels the prompt to save, keep or drop, and so does a number with Alt. Any key
-  closes the help, and does nothing else. Ctrl-C still quits. A paste is ignored, as is a key that
-  the terminal library has no name for.
-- A message takes the place of the hints, apart from those for `-/+`, `f`, `[` and `]`, for 4 seconds
-  or until the next plain key. If it's too long to fit beside the generation and the mutation
-  setting, as a failed save's may be, it takes their place too. A prompt has the whole line.
+- Any key but 1 to 9 cancels the prompt to save, keep or drop, and so does a number with Alt. Any
+  key closes the help, and does nothing else. Ctrl-C still quits. A paste is ignored, as is a key
+  that the terminal library has no name for.
+- A message takes the place of the hints, apart from those for `-/+`, `f`, `[` and `]`, for 4
+  seconds or until the next plain key. If it's too long to fit beside the generation and the
+  mutation setting, as a failed save's may be, it takes their place too. A prompt has all of the
+  line but the count of starred kept faces.
 - Only one face blinks at a time. A face's color goes with its hair, and color is never needed to
   tell faces or favorites apart.
-- On a terminal that's too small, a message takes the place of the faces, and the keys still work.
+- On a terminal that's too small, a message takes the place of the faces, and the keys still work,
+  even `d`.
