@@ -1,7 +1,11 @@
 # Notes
 
 ## Open questions
-None.
+- What should `u` do once another face has taken the dropped face's place? The very next keep may
+  take it, since a keep fills the lowest empty place. Today `u` refuses, because the face is to
+  return to its own number and rule 9 protects the newcomer. But dropping the newcomer to make room
+  is a new drop, which forgets the first, so only a second run can clear the way. If the face
+  matters more than its number, `u` could use another empty place instead.
 
 ## Rules that must always hold
 1. Every child takes after the faces I chose: at least half of its eight features are one
@@ -22,6 +26,9 @@ None.
 11. Nothing that I do with the gallery loses or changes a litter.
 12. `d` never drops a face other than the one that I see.
 13. A stored gallery that's damaged or unreadable is left untouched.
+14. The face that `u` brings back is the very one that I dropped, down to its width and the spacing
+    of its eyes.
+15. Taking back a drop never changes a litter, or the stars on any other face.
 
 ## Other rules
 - The first nine faces have no feature in common, and only the nine mildest styles of each. The
@@ -52,16 +59,25 @@ None.
 - Litters and stars last until the program ends. Only saved portraits and the gallery outlive it.
 - Keeping a face whose eight features are kept already names that place, even in a full gallery.
 - Choosing an empty place changes nothing, and says so. `k`, `f`, `[` and `]` are silently ignored
-  in the gallery, as `d` is outside it. `-` and `+` work on both screens.
-- Keeping, dropping and looking have no effect on what's bred, beyond choosing the parents.
-- A run learns what other runs have kept and dropped when it opens the gallery, keeps, drops, or
-  breeds with a kept face starred. If Space then finds that a starred face was dropped, it takes the
-  star away, says so and breeds nothing. A face that's dropped and kept again counts as a new one.
+  in the gallery, as `d` and `u` are outside it. `-` and `+` work on both screens.
+- `u` takes back this run's last drop, once, at any later time and from any nine's gallery. The face
+  returns to the place that it had, unstarred in every nine, and lasts as a keep does. With no drop
+  to take back, `u` changes nothing and says so.
+- A `d` that drops nothing doesn't count as a drop, even if another run had just dropped that face.
+  One that's in doubt does count, since the face may be gone.
+- `u` is refused while the face's place is taken, or a face with the same eight features is kept
+  anywhere. It says why, and the drop is still remembered, as it is after any `u` that fails.
+- Keeping, dropping, taking back and looking have no effect on what's bred, beyond choosing the
+  parents.
+- A run learns what other runs have kept and dropped when it opens the gallery, keeps, drops, tries
+  to bring a face back, or breeds with a kept face starred. A face that they dropped then leaves,
+  with its stars. If it's Space that finds a starred face gone, it says so and breeds nothing. A
+  face that's dropped and then kept again or brought back counts as a new one.
 - If the stored gallery can't be read, `g` says so and stays on the nine, and `k` says so after its
   number. Kept faces that were starred before then stay starred, and still breed.
-- A keep or a drop that can't be stored leaves the gallery as it was, and says why. That includes
-  waiting over 2 seconds for another run. If the disk fails so badly that the old gallery can't be
-  put back, the message says that the change is in doubt.
+- A keep, a drop or a `u` that can't be stored leaves the gallery as it was, and says why. That
+  includes waiting over 2 seconds for another run. If the disk fails so badly that the old gallery
+  can't be put back, the message says that the change is in doubt.
 - A portrait is saved at the height that it has on the screen, with its eyes open. A save that fails
   says why, and the program goes on.
 - Any key but 1 to 9 cancels the prompt to save, keep or drop, and so does a number with Alt. Any
