@@ -79,3 +79,32 @@ pub fn Gallery.drop(edit self, place: Slot, seen: Keeper) -> Bool {
   @places[place] = none
   true
 }
+
+// A face that was dropped, and the place that it had.
+pub data Dropped { face: Face, place: Slot }
+
+pub type Homecoming = home | twin_at(Slot) | place_taken
+
+// Puts the face back in its place, unless another is there now, or one like it is kept.
+pub fn Gallery.bring_back(edit self, dropped: Dropped) -> Homecoming {
+  spec is_new = every place in old @places { not is_twin(place, dropped.face) }
+  claim match result {
+    :home => is_new
+      and (old @places)[dropped.place] is none
+      and @places[dropped.place]?.face == dropped.face
+      and differs_only_at(old self, self, dropped.place)
+    :twin_at(at) => is_twin(@places[at], dropped.face) and self == old self
+    :place_taken => is_new and @places[dropped.place] is not none and self == old self
+  }
+
+  // It's a new keep, so no star or drop that was meant for it before can reach it.
+  claim if result is :home {
+    @places[dropped.place]?.serial == @last_serial and @last_serial > old @last_serial
+  }
+
+  if @places.find_where(place => is_twin(place, dropped.face)) is some(at) { return :twin_at(at) }
+  if @places[dropped.place] is not none { return :place_taken }
+  @last_serial += 1
+  @places[dropped.place] = Keeper { face: dropped.face, serial: @last_serial }
+  :home
+}

@@ -29,3 +29,43 @@ test "a drop that comes late leaves the next keep alone, even of the same face" 
   expect gallery.keep(next) == :added(3)
   expect not gallery.drop(3, seen) and keeper_at(gallery, 3).face == next
 }
+
+// Drops the face in that place, and returns what it takes to bring it back.
+fn Gallery.drop_at(edit self, place: Slot) -> Dropped {
+  seen = keeper_at(self, place)
+  expect @drop(place, seen)
+  Dropped { face: seen.face, place }
+}
+
+test "a face returns to its own place, and not to the lowest empty one" {
+  var gallery = full_gallery()
+  _ = gallery.drop_at(2)
+  dropped = gallery.drop_at(6)
+  expect gallery.bring_back(dropped) == :home
+  expect gallery.places.map(place => place?.face.style(:hair) else -1)
+    == [0, 1, -1, 3, 4, 5, 6, 7, 8]
+}
+
+test "a face doesn't return over another, or beside one with the same features" {
+  var gallery = full_gallery()
+  if each(true, false) { _ = gallery.drop_at(2) }
+  dropped = gallery.drop_at(6)
+  twin = Face { ..dropped.face, width: 2 }
+  newcomers: List<Face> = each([uniform(10), uniform(11)], [twin], [dropped.face])
+  keepings = newcomers.map(face => gallery.keep(face))
+  before = copy gallery
+  expect gallery.bring_back(dropped) == match keepings {
+    [:added(at)] => Homecoming.twin_at(at)
+    else => Homecoming.place_taken
+  }
+
+  expect gallery == before
+}
+
+test "a drop that comes late leaves a face alone once it has been brought back" {
+  var gallery = full_gallery()
+  seen = keeper_at(gallery, 8)
+  dropped = gallery.drop_at(8)
+  expect gallery.bring_back(dropped) == :home
+  expect not gallery.drop(8, seen) and keeper_at(gallery, 8).face == seen.face
+}
