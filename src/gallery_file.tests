@@ -24,6 +24,12 @@ test "any face is found again after a power cut, in the one file that's left" (f
   expect keeper_at(load(), 0).face == face and io.list_names(".") == ["kept-faces.dat"]
 }
 
+test "any face that's brought back is found again after a power cut" (face: Face, place: Slot) {
+  expect bring_back(Dropped { face, place }).1 == :home
+  Disk.restart(each(0..4))
+  expect keeper_at(load(), place).face == face and io.list_names(".") == ["kept-faces.dat"]
+}
+
 test "a file that's damaged anywhere, or cut short, is refused and left untouched" {
   seen = keeper_at(keep(uniform(1)).0, 0)
   good = io.read(path)
@@ -39,6 +45,7 @@ test "a file that's damaged anywhere, or cut short, is refused and left untouche
     expect load() fails Failure.damaged
     expect keep(uniform(2)) fails Failure.damaged
     expect drop(0, seen) fails Failure.damaged
+    expect bring_back(Dropped { face: uniform(2), place: 1 }) fails Failure.damaged
     expect io.read(path) == contents
   }
 }
@@ -56,14 +63,22 @@ test "a pipe in the file's place is refused without being read" {
   expect Fs.read never called
 }
 
-// Keeps a third face beside two, or drops the first of them. Returns the styles that it expects.
-fn change(is_keep: Bool, first: Keeper) -> List<Int> {
-  if is_keep { _ = keep(uniform(3)) } else { _ = drop(0, first) }
-  after_change(is_keep)
+// What can be done to a gallery of two faces, and the styles that it leaves.
+table Change | styles: List<Int> {
+  keep       | [1, 2, 3]
+  drop       | [-1, 2]
+  bring_back | [1, 2, -1, 3]
 }
 
-fn after_change(is_keep: Bool) -> List<Int> {
-  padded(if is_keep { [1, 2, 3] } else { [-1, 2] })
+// Returns the styles that it expects.
+fn change(kind: Change, first: Keeper) -> List<Int> {
+  match kind {
+    :keep => _ = keep(uniform(3))
+    :drop => _ = drop(0, first)
+    :bring_back => _ = bring_back(Dropped { face: uniform(3), place: 3 })
+  }
+
+  padded(kind.styles)
 }
 
 fn keep_two() -> Keeper {
@@ -74,7 +89,7 @@ fn keep_two() -> Keeper {
 test "whichever write fails, the gallery is changed just if that's reported" {
   first = keep_two()
   Fs.failing_changes = [each(0..8)]
-  expected = change(each(true, false), first) catch e {
+  expected = change(each(Change.all), first) catch e {
     expect e is :not_stored(_)
     padded([1, 2])
   }
@@ -92,12 +107,12 @@ test "a change that can be neither synced nor undone is reported as in doubt" {
 }
 
 test "a power cut at any moment loses no other face, and no change that was reported" {
-  (first, is_keep) = (keep_two(), each(true, false))
+  (first, kind) = (keep_two(), each(Change.all))
   Disk.power_loss_after = each(0..8)
-  reported = some(change(is_keep, first)) catch _ { none }
+  reported = some(change(kind, first)) catch _ { none }
   Disk.restart(each(0..10))
   found = stored_styles()
-  expect found == after_change(is_keep) or (reported is none and found == padded([1, 2]))
+  expect found == padded(kind.styles) or (reported is none and found == padded([1, 2]))
 }
 
 test "a place that's reported after a crash survives a power cut" {
@@ -134,9 +149,32 @@ test "runs that keep and drop at once never undo each other" {
   }
 }
 
+test "runs that keep and bring back at once never share a place, or undo each other" {
+  _ = keep_two()
+
+  // They all want the third place, and the first is a keep, which would settle for the fourth.
+  styles: List<Style> = [3, 4, 5, 3]
+  places = simulate(() => tasks.map([0, 1, 2, 3], run => {
+    face = uniform(styles[run])
+    if run == 0 {
+      :added(place) = keep(face).1 catch _ { Keeping.full } else return none
+      return some(Int(place))
+    }
+
+    is_home = (bring_back(Dropped { face, place: 2 }).1 is :home) catch _ { false }
+    if is_home { some(2) } else { none }
+  }))
+
+  found = stored_styles()
+  expect found[..2] == [1, 2] and places.count(place => place == 2) <= 1
+  for run, reported in places {
+    if reported is some(place) { expect found[place] == styles[run] }
+  }
+}
+
 test "a change gives up on a run that never lets go, and looking doesn't wait" {
   first = keep_two()
   _lock = io.lock("./")
-  expect change(each(true, false), first) fails Failure.not_stored(:busy)
+  expect change(each(Change.all), first) fails Failure.not_stored(:busy)
   expect stored_styles() == padded([1, 2])
 }
