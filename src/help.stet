@@ -20,6 +20,7 @@ const page = """
 
    In the gallery, where stars belong to the nine that you came from
      d, then 1 to 9    drop that face
+     u                 bring back the face that you last dropped in this run
      g or b or Left    return to the nine (Backspace does too)
   """
 

@@ -4,6 +4,7 @@ import extra/tui { Key, Mods, Style }
 import ./album
 import ./app { App, keeps_litters }
 import ./face { Face }
+import ./gallery { Dropped }
 import ./gallery_file { Failure }
 import ./grid
 import ./help
@@ -22,6 +23,7 @@ pub data State {
   notice_id: Int = 0,  // tells a notice from an earlier one with the same words
   blinker: Slot? = none,
   prompt: Prompt? = none,
+  last_drop: Dropped? = none,  // what u would bring back
 }
 
 // This runs again after every key or timer, so change the state only inside a handler.
@@ -175,6 +177,7 @@ fn handle_key_in_gallery(edit state: State, key: Key) {
   match key {
     :char('g') | :char('b') | :left | :backspace => state.screen = :nine
     :char('d') => state.prompt = :drop
+    :char('u') => take_back_drop(edit state)
     else => {}
   }
 }
@@ -278,16 +281,43 @@ fn finish_dropping(edit state: State, key: Key) {
     return
   }
 
+  dropped = Dropped { face: seen.face, place }
   (now, is_dropped) = gallery_file.drop(place, seen) catch e {
+    // The face may be gone, and then this is the only way back for it.
+    if e is :in_doubt(_) { state.last_drop = dropped }
     state.notice = explain(e)
     return
   }
 
   state.app.see_gallery(now)
-  state.notice = if is_dropped {
-    "Dropped the face in place {place + 1}."
+  if is_dropped {
+    state.last_drop = dropped
+    state.notice = "Dropped the face in place {place + 1}. u undoes it."
   } else {
-    "Another run had already dropped that face."
+    state.notice = "Another run had already dropped that face."
+  }
+}
+
+fn take_back_drop(edit state: State) {
+  dropped = state.last_drop else {
+    state.notice = "There's no drop to take back."
+    return
+  }
+
+  (now, homecoming) = gallery_file.bring_back(dropped) catch e {
+    state.notice = explain(e)
+    return
+  }
+
+  state.app.see_gallery(now)
+  if homecoming is :home { state.last_drop = none }
+  state.notice = match homecoming {
+    :home => "Brought the face back to place {dropped.place + 1}."
+    :twin_at(place) => "Not brought back: place {place + 1} has a face with the same features."
+
+    // Making room with d is the obvious next step, and would lose the face for good.
+    :place_taken =>
+      "Not brought back: place {dropped.place + 1} is taken. A new drop would forget it."
   }
 }
 

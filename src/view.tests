@@ -567,7 +567,7 @@ test "every key is listed on the narrowest terminal" {
   page = player.press(each("?", "g?"))
   expect page.starts_with(help_at((200, 60)))
   words = page.replace(",", " ").words().list()
-  keys = "1 9 Space Enter - _ Down + = Up s ? q b Left (Backspace f Right [ ] k g d"
+  keys = "1 9 Space Enter - _ Down + = Up s ? q b Left (Backspace f Right [ ] k g d u"
   for key in keys.words() { expect words.has(key) }
 }
 
@@ -949,4 +949,72 @@ test "the narrowest gallery tells how to star a face, and then how to breed it" 
   hints = "space breed  -/+ lively  d drop  g back  ? help"
   expect status_of(player.press("k1g")).trim_end() == " Gallery  Gen 1  1-9 pick  {hints}"
   expect status_of(player.press("1")).trim_end() == " Gallery  Gen 1  +1 kept  {hints}"
+}
+
+const no_drop = "There's no drop to take back."
+
+// Types the keys, and expects these faces to be shown and stored, with these stars. Returns the
+// status line.
+fn Player.expect_gallery(edit self, keys: Str, faces: [Face?], stars: [Int] = []) -> Text {
+  screen = @press(keys)
+  expect pictures_on(screen) == pictures_in_gallery(faces) and starred_numbers(screen) == stars
+  expect stored_faces() == faces + List<Face?>.filled(9 - faces.size, none)
+  status_of(screen)
+}
+
+test "with no drop to take back, u says so, and nothing is written" {
+  var player = Player(seed: 7)
+  _ = player.press("g")
+  player.expect_refusal("u", no_drop)
+  _ = player.press("q")
+  expect player.session.has_quit() and Fs.changes_tried == 0 and io.list_names(".").is_empty()
+}
+
+test "a walk that takes back three drops, at once and later" {
+  var player = Player(seed: 7), direct = Player(seed: 7)
+  [one, two, three, ..] = copy player.faces() else panic("there are nine")
+  first = player.press("")
+  expect player.expect_gallery("k1k2k3g23", [one, two, three], [2, 3]).contains("+2 kept")
+  expect player.expect_gallery("d2", [one, none, three], [3])
+    .contains("+1 kept  Dropped the face in place 2. u undoes it.")
+  expect player.expect_gallery("u", [one, two, three], [3])
+    .contains("+1 kept  Brought the face back to place 2.")
+  player.expect_refusal("u", no_drop)
+
+  // Only the last drop is remembered.
+  expect not player.expect_gallery("d1d3u", [none, two, three]).contains("kept")
+  expect player.expect_gallery("u", [none, two, three]).contains(no_drop)
+
+  // It outlasts a d that drops nothing, a u at a prompt, a u among the nine and a new litter.
+  _ = player.expect_gallery("d2", [none, none, three])
+  player.expect_refusal("d1", "Place 1 is empty.")
+  expect player.expect_gallery("du", [none, none, three]).contains("d drop")
+  expect player.press("gu") == first
+  expect player.press("27 ") == direct.press("27 ") and player.fingerprint() == "2f13b7bb"
+  _ = player.expect_gallery("g", [none, none, three])
+  expect player.expect_gallery("u", [none, two, three]).contains("back to place 2.")
+}
+
+test "a full gallery's drop and return are told whole on the smallest terminal" {
+  var player = Player((77, 22), seed: 7)
+  nine = places_with(player.faces())
+  stars = [1, 2, 3, 4, 5, 6, 7, 8]
+  _ = player.press("??k1k2k3k4k5k6k7k8k9g123456789")
+  expect player.expect_gallery("d9", nine[..8], stars).trim_end()
+    == " Gallery  Gen 1  +8 kept  Dropped the face in place 9. u undoes it.  lively"
+  expect player.expect_gallery("u", nine, stars).contains("+8 kept  Brought the face back")
+}
+
+test "u only cancels a prompt or closes the help, and does nothing with Alt or Ctrl" {
+  var player = Player()
+  before = player.press("k1gd10")
+  expect player.press(each("su", "du", "?u", "gkug", "\x1bu", "\x15", "U")) == before
+  expect stored_faces() == places_with([]) and player.press("u").contains("back to place 1.")
+}
+
+test "a face that's brought back has lost its stars in every nine, and breeds like any other" {
+  var player = Player(), direct = Player()
+  _ = player.press("k2k7g12 g12d1u")
+  expect starred_numbers(player.press("")) == [2] and starred_numbers(player.press("gbg")) == [2]
+  expect player.press("1 ") == direct.press("27 b ")
 }
