@@ -313,6 +313,8 @@ fn take_back_drop(edit state: State) {
   if homecoming is :home { state.last_drop = none }
   state.notice = match homecoming {
     :home => "Brought the face back to place {dropped.place + 1}."
+    :twin_at(place) if now.places[place]?.face == dropped.face =>
+      "That face is already kept, in place {place + 1}."
     :twin_at(place) => "Not brought back: place {place + 1} has a face with the same features."
 
     // Making room with d is the obvious next step, and would lose the face for good.

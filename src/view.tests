@@ -4,6 +4,7 @@ import io
 import sha256
 import system { FakeDisk }
 import ./face { Face, Feature }
+import ./samples { keeper_at, uniform }
 import ./screens { cropped, pictures_in_gallery, pictures_of, pictures_on, starred_numbers }
 
 with Fs, Disk, FileInfo, FileControl = FakeDisk.new()
@@ -1017,4 +1018,111 @@ test "a face that's brought back has lost its stars in every nine, and breeds li
   _ = player.press("k2k7g12 g12d1u")
   expect starred_numbers(player.press("")) == [2] and starred_numbers(player.press("gbg")) == [2]
   expect player.press("1 ") == direct.press("27 b ")
+}
+
+test "u leaves alone a face that has taken the place, and works once another run has dropped it" {
+  var player = Player((77, 24), seed: 7), other = Player(seed: 7)
+  [one, two, three, ..] = copy player.faces() else panic("there are nine")
+  _ = player.press("k1k2g2d1")
+  _ = if each(true, false) { player.press("gk3g") } else { other.press("k3") }
+  expect player.expect_gallery("u", [three, two], [2])
+    .contains("+1 kept  Not brought back: place 1 is taken. A new drop would forget it.")
+
+  _ = other.press("gd1")
+  expect player.expect_gallery("u", [one, two], [2]).contains("back to place 1.")
+}
+
+test "u names the place of a face with the same features, and doesn't take that for its own" {
+  walrus = uniform(11)
+  (twin, words) = each(
+    (walrus, "That face is already kept, in place"),
+    (Face { ..walrus, width: 2 }, "Not brought back: place"),
+    (Face { ..walrus, eye_spacing: 0 }, "Not brought back: place"),
+  )
+
+  // The twin goes in the walrus's own place, or in a lower one.
+  (keys, place) = each(("gd2", 1), ("gd1d2", 0))
+  var player = Player((77, 24))
+  for face in [uniform(0), walrus] { _ = gallery_file.keep(face) }
+  _ = player.press(keys)
+  _ = gallery_file.keep(twin)
+  before = stored_faces()
+  expect player.expect_gallery("u", before).contains("{words} {place + 1}")
+
+  expect gallery_file.drop(place, keeper_at(gallery_file.load(), place)).1
+  expect player.press("u").contains("back to place 2.") and stored_faces()[1] == walrus
+}
+
+test "a u that fails says why, and can be tried again" {
+  var player = Player((77, 24))
+  _ = player.press("k1k2g2d1")
+  good = io.read("kept-faces.dat")
+  match each(0..3) {
+    0 => {
+      Fs.free_bytes = 0
+      player.expect_refusal("u", "can't be stored: the disk is full.")
+      Fs.free_bytes = 1 << 20
+    }
+    1 => {
+      _lock = io.lock("./")
+      player.expect_refusal("u", "can't be stored: ")
+    }
+    else => {
+      io.save("kept-faces.dat", "hello")
+      player.expect_refusal("u", "its file is damaged.")
+      expect io.read_text("kept-faces.dat") == "hello"
+      io.save("kept-faces.dat", good)
+    }
+  }
+
+  expect io.read("kept-faces.dat") == good
+  _ = player.expect_gallery("u", places_with(player.faces()[..2]), [2])
+}
+
+test "a d that fails, or finds its face gone, leaves the drop before it to be taken back" {
+  var player = Player(), other = Player()
+  var kept = places_with(player.faces()[..2])
+  _ = player.press("k1k2gd1")
+  if each(true, false) {
+    Fs.free_bytes = 0
+    expect player.press("d2").contains("can't be stored")
+    Fs.free_bytes = 1 << 20
+  } else {
+    _ = other.press("gd2")
+    expect player.press("d2").contains("already dropped")
+    kept[1] = none
+  }
+
+  expect player.expect_gallery("u", kept).contains("back to place 1.")
+}
+
+test "a drop that's in doubt can be taken back" {
+  var player = Player()
+  _ = player.press("k1k2g12")
+  Fs.syncs_before_failure = 1  // The new file is synced, but not its name.
+  expect player.press("d1").contains("in doubt") and stored_faces()[0] is none
+  Fs.syncs_before_failure = none
+  _ = player.expect_gallery("u", places_with(player.faces()[..2]), [2])
+}
+
+test "u undoes nothing that another run has kept or dropped, and each run has its own drop" {
+  var player = Player(seed: 7), other = Player(seed: 8)
+  [one, two, three, four, ..] = copy player.faces() else panic("there are nine")
+  _ = player.press("k1k2k3k4g12d4")
+  expect other.press("gu").contains(no_drop)
+  _ = other.press("d3gk1gd2")
+  newcomer = other.faces()[0]
+
+  // The star on the face that the other run dropped goes with it, as it would after a keep.
+  _ = player.expect_gallery("u", [one, none, newcomer, four], [1])
+  _ = other.expect_gallery("u", [one, two, newcomer, four])
+  expect not stored_faces().has(three)
+}
+
+test "another run's star or late d doesn't reach a face that was dropped and brought back" {
+  var player = Player(), other = Player()
+  _ = player.press("k1")
+  _ = other.press("g1")
+  _ = player.press("gd1u")
+  _ = other.expect_gallery(each("gg", "d1", " "), [player.faces()[0]])
 }
