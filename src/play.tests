@@ -109,6 +109,28 @@ test "the gallery outlasts a kill or a power cut, and its faces breed in the nex
   })
 }
 
+test "a face's return outlasts a kill or a power cut, but a drop is forgotten" with scenarios {
+  is_power_cut = each(false, true)
+  scenarios.run(main.main, autostart: false, () => {
+    nine = first_nine(7)
+    first = start_faces("--seed 7")
+    press(first, "s2k1k2k3g23d2uud1d3uud2d1dugu27 gu", "Gen 2  Brought the face back to place 2.")
+    if is_power_cut { scenarios.power_loss() } else { first.signal(:kill) }
+
+    second = start_faces("--seed 8")
+    press(second, "g", "Gallery")
+    expect_gallery(second, [none, nine[1], nine[2]])
+    press(second, "s2", "Saved face 2 as face-2.txt")
+    expect read_file("face-2.txt") == read_file("face-1.txt")
+    second.type_text("d3q")
+    expect second.wait_for_exit(1s) == 0
+
+    third = start_faces("--seed 7")
+    press(third, "gu", "There's no drop to take back.")
+    expect_gallery(third, [none, nine[1]])
+  })
+}
+
 test "two runs share a gallery, and neither drops a face that it hasn't shown" with scenarios {
   scenarios.run(main.main, autostart: false, () => {
     (first, second) = (start_faces("--seed 7"), start_faces("--seed 8"))

@@ -181,12 +181,18 @@ type Step =
   | keep(Slot)
   | star(Slot)
   | drop(Slot)
+  | take_back
 
 // What a player would write down about nine faces. Litters are counted from 1.
 type Seen { faces: Text, litters: Int = 0, last_seen: Int = 0, stars: List<Slot> = [] }
 
 // A model of the family. A litter's path is its ancestors' numbers and then its own.
-type Family { seen: Map<List<Int>, Seen>, path: List<Int> = [], kept: [Face?; 9] = [none; 9] }
+type Family {
+  seen: Map<List<Int>, Seen>,
+  path: List<Int> = [],
+  kept: [Face?; 9] = [none; 9],
+  last_drop: (Slot, Face)? = none,
+}
 
 fn Family.at(self, path: [Int]) -> edit Seen { @seen.get(path) else panic("nobody is at {path}") }
 fn Family.here(self) -> read Seen { @at(@path) }
@@ -231,8 +237,16 @@ fn Family.star(edit self, place: Slot) {
 }
 
 fn Family.drop(edit self, place: Slot) {
+  @last_drop = (place, @kept[place] else return)
   @kept[place] = none
   for path in @seen.keys() { @at(path).stars.retain(other => other != place) }
+}
+
+fn Family.take_back(edit self) {
+  (place, face) = @last_drop else return
+  if @kept[place] is not none or @kept.any(other => other?.styles == face.styles) { return }
+  @kept[place] = face
+  @last_drop = none
 }
 
 // The faces that are starred for the nine that are here, which are these.
@@ -294,6 +308,10 @@ fn take_step(edit player: Player, edit family: Family, step: Step) {
     :drop(place) => {
       family.drop(place)
       player.visit_gallery("d{place + 1}", family)
+    }
+    :take_back => {
+      family.take_back()
+      player.visit_gallery("u", family)
     }
   }
 
@@ -902,9 +920,10 @@ test "kept faces breed just as they would have as the nine's own favorites" {
   expect keeper.press("k2k7" + each("g12 ", "2g2 ", "27g12g ", "2g12\r")) == direct.press("27 ")
 }
 
-test "keeping, dropping and looking have no effect on what's bred" {
+test "keeping, dropping, taking back and looking have no effect on what's bred" {
   var direct = Player(), keeper = Player()
-  expect keeper.press("k1k2g11d2g27 k3gs1bk3 4gd1 ") == direct.press("27 4 ")
+  keys = each("k1k2g11d2g27 k3gs1bk3 4gd1 ", "k1k2g1d1ud2g27 4guu ")
+  expect keeper.press(keys) == direct.press("27 4 ")
 }
 
 test "Space breeds nothing if another run has dropped a starred face, and no star passes on" {

@@ -47,7 +47,9 @@ fn main() {
   terminal.add("k1k2k3k4k5k6k7k8k9g123456789".bytes)
   wait_for(terminal, edit screen, "Gallery  Gen 1000 (1/2)  +9 kept")
   terminal.add(" bgd5".bytes)
-  wait_for(terminal, edit screen, "+8 kept  Dropped the face in place 5.")
+  wait_for(terminal, edit screen, "+8 kept  Dropped the face in place 5. u undoes it.")
+  terminal.add("u".bytes)
+  wait_for(terminal, edit screen, "+8 kept  Brought the face back to place 5.")
   terminal.add("gf".bytes)
   wait_for(terminal, edit screen, "Gen 1001")
   if io.list_names(".") != ["face-1.txt", "kept-faces.dat"] { panic("it left other files") }
