@@ -129,7 +129,7 @@ pub fn App.toggle_favorite(edit self, slot: Slot) {
 }
 
 // Nothing about any litter has changed, apart from which kept faces are starred for it.
-spec fn differ_only_in_kept_stars(before: [Node], after: [Node]) -> Bool {
+pub spec fn differ_only_in_kept_stars(before: [Node], after: [Node]) -> Bool {
   before.size == after.size and every i, node in before {
     after[i] == Node {
       ..node,

@@ -2,7 +2,7 @@
 import extra/term_ui as ui
 import extra/tui { Key, Mods, Style }
 import ./album
-import ./app { App, keeps_litters }
+import ./app { App, differ_only_in_kept_stars, keeps_litters }
 import ./face { Face }
 import ./gallery { Dropped }
 import ./gallery_file { Failure }
@@ -121,6 +121,15 @@ fn press(edit state: State, key: Key, mods: Mods, height: Height) -> Bool {
   claim album.save.calls.size == Int(answered == :save and is_on_a_face)
   claim gallery_file.keep.calls.size == Int(answered == :keep)
   claim gallery_file.drop.calls.size <= Int(answered == :drop)
+
+  // Only a plain u in the gallery brings a face back. Among the nine, it does nothing.
+  spec is_u = key == :char('u') and mods is :plain and old state.prompt is none
+  spec takes_back = is_u and old state.screen is :gallery and old state.last_drop is not none
+  claim gallery_file.bring_back.calls.size == Int(takes_back)
+  claim if is_u and not takes_back { identical(state.app, old state.app) }
+
+  // A drop is remembered through every other key.
+  claim if not takes_back and answered != :drop { state.last_drop == old state.last_drop }
 
   prompt = state.prompt.take()
   if mods is not :plain { return false }
@@ -275,6 +284,15 @@ fn finish_dropping(edit state: State, key: Key) {
     slot_for(key) == place and (old state).app.gallery.places[place] == seen
   }
 
+  // The face that's remembered is the very one that was dropped, or may have been.
+  claim if gallery_file.drop returned (_, true) or gallery_file.drop failed :in_doubt(_) {
+    state.last_drop is some(remembered)
+      and slot_for(key) == remembered.place
+      and (old state).app.gallery.places[remembered.place]?.face == remembered.face
+  } else {
+    state.last_drop == old state.last_drop
+  }
+
   place = slot_for(key) else return
   seen = state.app.gallery.places[place] else {
     state.notice = empty_place(place)
@@ -299,6 +317,31 @@ fn finish_dropping(edit state: State, key: Key) {
 }
 
 fn take_back_drop(edit state: State) {
+  // It asks for the face that's remembered, and forgets it just when it's back.
+  claim before gallery_file.bring_back(dropped) { (old state).last_drop == dropped }
+  claim if gallery_file.bring_back returned (_, :home) {
+    state.last_drop is none
+      and old state.last_drop is some(dropped)
+      and state.app.gallery.places[dropped.place]?.face == dropped.face
+  } else {
+    state.last_drop == old state.last_drop
+  }
+
+  // This run then knows the gallery as it was stored. A failure changes nothing.
+  claim every gallery_file.bring_back(_) returned outcome { state.app.gallery == outcome.0 }
+  claim if gallery_file.bring_back never returned _ { identical(state.app, old state.app) }
+
+  // No litter changes. No star is added, and a face that's still in its place loses none.
+  claim state.app.at == old state.app.at
+  claim differ_only_in_kept_stars(old state.app.history, state.app.history)
+  claim every i, node in state.app.history {
+    every place in 0..litter_size {
+      node.generation.kept_stars[place]
+        == ((old state).app.history[i].generation.kept_stars[place]
+          and state.app.gallery.places[place] == (old state).app.gallery.places[place])
+    }
+  }
+
   dropped = state.last_drop else {
     state.notice = "There's no drop to take back."
     return
