@@ -1,5 +1,58 @@
 # Reviews
 
+## 2027-01-06, a second look, of f9e6529
+The code is the same as in the review below, so its bugs and gaps are still open. I played the built
+program where that review didn't, with `--seed 7` at 80 by 24 in an empty folder.
+
+### Bugs, worst first
+**1. `d` can drop another run's face, which I never saw, if I type while the screen is frozen.**
+- Input: in run A, press `k`, 1, `k`, 2, `g`. In run B, in the same folder with `--seed 8`, press
+  `g`, `d`, 1, `g`, `k`, 1. A still shows its old face in place 1. Run `flock . sleep 1.5` there, to
+  stand for a busy run. In A, at four keys a second, press `d`, 1, and as nothing happens, again.
+- Right: B's face stays, as it does after one `d`, 1. All four keys were pressed with the old face
+  on the screen, and "`d` never drops a face other than the one that I see" (rule 12, and rule 9).
+- Seen: "Dropped the face in place 1", and B's face was gone from the file, in 10 tries of 10. It
+  had been on A's screen for about 2 ms. `u` does bring it back, but A has no reason to press it.
+- `d`, 2, `d`, 1 does the same, also with no lock on a disk that takes 1.5 s to sync. Sent in one
+  burst, as a slow connection may, it needs neither, and B's face is never drawn at all.
+
+**2. In tmux, the keypad's Enter doesn't breed.**
+- Input: run it in tmux 3.3a with no configuration, from a terminal whose keypad sends `ESC O q` for
+  1 and `ESC O M` for Enter, as tmux asks it to. Press those two. Or, from another window, use
+  `tmux send-keys KP1 KPEnter`. tmux hands that Enter on as a line feed.
+- Right: generation 2. "Space or Enter" breeds (README.md and the help), and the same key does so
+  outside tmux.
+- Seen: face 1 is starred, but Enter does nothing, and there's no message. The main Enter works.
+
+**3. Two messages are untrue after a disk error.** This one is slight, and nothing is lost.
+- Input: under `strace -f -o /dev/null -e inject=fsync:error=EIO:when=2`, press `s`, 1.
+- Right: either there's no file, or I'm told that there may be one, as for a keep that's in doubt.
+- Seen: "Not saved", but face-1.txt is there, whole. Trying again makes a copy, face-2.txt.
+- Input: with `when=4..5`, press `k`, 1, `g`, `d`, 1. The drop is "in doubt", and the face stays on
+  the screen, though it has left the file. Press `d`, 1 again.
+- Right: a message that the face is gone, and that `u` undoes it, which it does.
+- Seen: "Another run had already dropped that face", with no other run, and no word of `u`.
+
+### Known gaps, for the owner to decide
+- **A folder that can't be locked can have no gallery,** even for a lone run. With
+  `-e inject=flock:error=ENOLCK`, as some network folders answer, each keep is refused, and says so.
+  Portraits are still saved. I had no real network folder to try.
+
+### Tried, with nothing found
+- The build from before `u` (6ece122) beside this one, for 12 seeds of 150 random commands. They
+  ended on the same faces and the same gallery file, and the older build's galleries still open.
+- SIGTERM, SIGHUP and SIGKILL during each of the two syncs of a keep, a drop, a `u` and a save. No
+  other face was lost, and the next keep and save cleared away any temporary file.
+- A full disk, a quota, a limit on file size, a gallery that can't be written, a removed working
+  folder, and disks with no hard links, modes, attributes or folder syncs. strace faked most.
+- Saving beside 50,000 portraits, and where face-N.txt is a pipe, a folder or a broken link.
+- Ctrl-Z, `bg` and `fg` in tmux, also at a prompt and with a resize between, and then a tall save.
+- Other values of TERM, the C locale, terminals of 0 by 0 and 1,000 by 1,000, piped input or output,
+  the largest seed, bytes that aren't UTF-8, and Esc before `[`, `]`, `O`, `P` or `_`.
+- 3,000 random keys with 300 resizes, and two idle minutes with 2,001 litters, in under 10 MB.
+
+As the issue asked, I didn't check again what README.md calls proved.
+
 ## 2027-01-06, of 9970479
 I played the built program on a terminal, with `--seed 7` at 80 by 24 in an empty folder, unless a
 case says otherwise.
