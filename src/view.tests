@@ -1145,3 +1145,32 @@ test "another run's star or late d doesn't reach a face that was dropped and bro
   _ = player.press("gd1u")
   _ = other.expect_gallery(each("gg", "d1", " "), [player.faces()[0]])
 }
+
+test "a face whose place was taken returns to the lowest empty one, and u says so" {
+  var player = Player(each((80, 24), (77, 22)), seed: 7), next_run = Player(seed: 7)
+  [one, two, three, _, five, ..] = copy player.faces() else panic("there are nine")
+  expect player.expect_gallery("k1k2k3gd2gk5g2u", [one, five, three, two], [2])
+    .contains("+1 kept  Brought the face back to place 4, not its old one.")
+  player.expect_refusal("u", no_drop)
+  _ = next_run.expect_gallery("g", [one, five, three, two])
+}
+
+test "a face returns to its own place, though a lower one is empty" {
+  var player = Player(seed: 7)
+  [_, two, three, ..] = copy player.faces() else panic("there are nine")
+  expect player.expect_gallery("k1k2k3gd1d3u", [none, two, three]).contains("back to place 3.")
+}
+
+test "u is refused by a full gallery, and works once another run has made room" {
+  var player = Player(each((80, 24), (77, 22)), seed: 7), other = Player(seed: 8)
+  var kept = places_with(player.faces())
+  four = copy kept[3]
+  _ = player.press("k1k2k3k4k5k6k7k8k9gd4g27 k1g1")
+  kept[3] = player.faces()[0]
+  expect player.expect_gallery("u", kept, [1])
+    .contains("+1 kept  No room: the gallery is full. A new drop would forget the face.")
+
+  _ = other.press("gd9")
+  kept[8] = four
+  expect player.expect_gallery("u", kept, [1]).contains("back to place 9, not its old one.")
+}
