@@ -97,6 +97,9 @@ pub fn Gallery.bring_back(edit self, dropped: Dropped) -> Homecoming {
     :place_taken => is_new and @places[dropped.place] is not none and self == old self
   }
 
+  // The face is never out of reach while there's room for it, and no twin.
+  claim if is_new and (old @places).has(none) { any place in @places { place?.face == dropped.face } }
+
   // It's a new keep, so no star or drop that was meant for it before can reach it.
   claim if result is :home {
     @places[dropped.place]?.serial == @last_serial and @last_serial > old @last_serial

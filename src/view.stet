@@ -4,7 +4,7 @@ import extra/tui { Key, Mods, Style }
 import ./album
 import ./app { App, differ_only_in_kept_stars, keeps_litters }
 import ./face { Face }
-import ./gallery { Dropped }
+import ./gallery { Dropped, is_twin }
 import ./gallery_file { Failure }
 import ./grid
 import ./help
@@ -330,6 +330,12 @@ fn take_back_drop(edit state: State) {
   // This run then knows the gallery as it was stored. A failure changes nothing.
   claim every gallery_file.bring_back(_) returned outcome { state.app.gallery == outcome.0 }
   claim if gallery_file.bring_back never returned _ { identical(state.app, old state.app) }
+
+  // If the gallery can be read and stored, the face is left out only for a twin or lack of room.
+  claim every gallery_file.bring_back(dropped) returned _ {
+    not state.app.gallery.places.has(none)
+      or any place in state.app.gallery.places { is_twin(place, dropped.face) }
+  }
 
   // No litter changes. No star is added, and a face that's still in its place loses none.
   claim state.app.at == old state.app.at

@@ -244,8 +244,9 @@ fn Family.drop(edit self, place: Slot) {
 
 fn Family.take_back(edit self) {
   (place, face) = @last_drop else return
-  if @kept[place] is not none or @kept.any(other => other?.styles == face.styles) { return }
-  @kept[place] = face
+  if @kept.any(other => other?.styles == face.styles) { return }
+  lowest_empty = @kept.find_where(other => other is none) else return
+  @kept[if @kept[place] is none { place } else { lowest_empty }] = face
   @last_drop = none
 }
 
