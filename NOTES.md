@@ -1,11 +1,7 @@
 # Notes
 
 ## Open questions
-- What should `u` do once another face has taken the dropped face's place? The very next keep may
-  take it, since a keep fills the lowest empty place. Today `u` refuses, because the face is to
-  return to its own number and rule 9 protects the newcomer. But dropping the newcomer to make room
-  is a new drop, which forgets the first, so only a second run can clear the way. If the face
-  matters more than its number, `u` could use another empty place instead.
+None.
 
 ## Rules that must always hold
 1. Every child takes after the faces I chose: at least half of its eight features are one
@@ -26,8 +22,9 @@
 11. Nothing that I do with the gallery loses or changes a litter.
 12. `d` never drops a face other than the one that I see.
 13. A stored gallery that's damaged or unreadable is left untouched.
-14. The face that `u` brings back is the very one that I dropped, down to its width and the spacing
-    of its eyes.
+14. `u` brings back the very face that I dropped, down to its width and the spacing of its eyes,
+    whenever there's room and no twin, unless the gallery can't be read or stored. It never moves or
+    replaces another face.
 15. Taking back a drop never changes a litter, or the stars on any other face.
 
 ## Other rules
@@ -61,12 +58,12 @@
 - Choosing an empty place changes nothing, and says so. `k`, `f`, `[` and `]` are silently ignored
   in the gallery, as `d` and `u` are outside it. `-` and `+` work on both screens.
 - `u` takes back this run's last drop, once, at any later time and from any nine's gallery. The face
-  returns to the place that it had, unstarred in every nine, and lasts as a keep does. With no drop
-  to take back, `u` changes nothing and says so.
+  returns unstarred in every nine, and lasts as a keep does. With no drop to take back, `u` changes
+  nothing and says so.
 - A `d` that drops nothing doesn't count as a drop, even if another run had just dropped that face.
   One that's in doubt does count, since the face may be gone.
-- `u` is refused while the face's place is taken, or a face with the same eight features is kept
-  anywhere. It says why, and the drop is still remembered, as it is after any `u` that fails.
+- `u` is refused while a face with the same eight features is kept, and names its place even in a
+  full gallery. The drop is still remembered after any `u` that's refused or fails.
 - Keeping, dropping, taking back and looking have no effect on what's bred, beyond choosing the
   parents.
 - A run learns what other runs have kept and dropped when it opens the gallery, keeps, drops, tries

@@ -83,31 +83,40 @@ pub fn Gallery.drop(edit self, place: Slot, seen: Keeper) -> Bool {
 // A face that was dropped, and the place that it had.
 pub data Dropped { face: Face, place: Slot }
 
-pub type Homecoming = home | twin_at(Slot) | place_taken
-
-// Puts the face back in its place, unless another is there now, or one like it is kept.
-pub fn Gallery.bring_back(edit self, dropped: Dropped) -> Homecoming {
+// Puts the face back in its own place if that's empty, and otherwise keeps it as any other.
+pub fn Gallery.bring_back(edit self, dropped: Dropped) -> Keeping {
   spec is_new = every place in old @places { not is_twin(place, dropped.face) }
   claim match result {
-    :home => is_new
-      and (old @places)[dropped.place] is none
-      and @places[dropped.place]?.face == dropped.face
-      and differs_only_at(old self, self, dropped.place)
-    :twin_at(at) => is_twin(@places[at], dropped.face) and self == old self
-    :place_taken => is_new and @places[dropped.place] is not none and self == old self
+    :added(at) => is_new
+      and (old @places)[at] is none
+      and @places[at]?.face == dropped.face
+      and differs_only_at(old self, self, at)
+    :already_at(at) => is_twin(@places[at], dropped.face) and self == old self
+    :full => is_new and (every place in @places { place is not none }) and self == old self
+  }
+
+  // It has another place only if its own is taken, and then the lowest that was empty.
+  claim if result is :added(at) and at != dropped.place {
+    (old @places)[dropped.place] is not none
+      and every lower in 0..at { (old @places)[lower] is not none }
   }
 
   // The face is never out of reach while there's room for it, and no twin.
-  claim if is_new and (old @places).has(none) { any place in @places { place?.face == dropped.face } }
-
-  // It's a new keep, so no star or drop that was meant for it before can reach it.
-  claim if result is :home {
-    @places[dropped.place]?.serial == @last_serial and @last_serial > old @last_serial
+  claim if is_new and (old @places).has(none) {
+    any place in @places { place?.face == dropped.face }
   }
 
-  if @places.find_where(place => is_twin(place, dropped.face)) is some(at) { return :twin_at(at) }
-  if @places[dropped.place] is not none { return :place_taken }
+  // It's a new keep, so no star or drop that was meant for it before can reach it.
+  claim if result is :added(at) {
+    @places[at]?.serial == @last_serial and @last_serial > old @last_serial
+  }
+
+  if @places.find_where(place => is_twin(place, dropped.face)) is some(at) {
+    return :already_at(at)
+  }
+
+  if @places[dropped.place] is not none { return @keep(dropped.face) }
   @last_serial += 1
   @places[dropped.place] = Keeper { face: dropped.face, serial: @last_serial }
-  :home
+  :added(dropped.place)
 }

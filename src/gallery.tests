@@ -41,7 +41,7 @@ test "a face returns to its own place, and not to the lowest empty one" {
   var gallery = full_gallery()
   _ = gallery.drop_at(2)
   dropped = gallery.drop_at(6)
-  expect gallery.bring_back(dropped) == :home
+  expect gallery.bring_back(dropped) == :added(6)
   expect gallery.places.map(place => place?.face.style(:hair) else -1)
     == [0, 1, -1, 3, 4, 5, 6, 7, 8]
 }
@@ -55,17 +55,27 @@ test "a face doesn't return over another, or beside one with the same features" 
   keepings = newcomers.map(face => gallery.keep(face))
   before = copy gallery
   expect gallery.bring_back(dropped) == match keepings {
-    [:added(at)] => Homecoming.twin_at(at)
-    else => Homecoming.place_taken
+    [:added(at)] => Keeping.already_at(at)
+    else => Keeping.full
   }
 
   expect gallery == before
+}
+
+test "a face whose place is taken returns to the lowest empty one" {
+  var gallery = full_gallery()
+  dropped = gallery.drop_at(4)
+  expect gallery.keep(uniform(11)) == :added(4)
+  for place in [7, 2] { _ = gallery.drop_at(place) }
+  expect gallery.bring_back(dropped) == :added(2)
+  expect gallery.places.map(place => place?.face.style(:hair) else -1)
+    == [0, 1, 4, 3, 11, 5, 6, -1, 8]
 }
 
 test "a drop that comes late leaves a face alone once it has been brought back" {
   var gallery = full_gallery()
   seen = keeper_at(gallery, 8)
   dropped = gallery.drop_at(8)
-  expect gallery.bring_back(dropped) == :home
+  expect gallery.bring_back(dropped) == :added(8)
   expect not gallery.drop(8, seen) and keeper_at(gallery, 8).face == seen.face
 }

@@ -5,7 +5,7 @@ import crc
 import io
 import system { FsError }
 import ./face { Face }
-import ./gallery { Dropped, Gallery, Homecoming, Keeper, Keeping, is_twin }
+import ./gallery { Dropped, Gallery, Keeper, Keeping, differs_only_at, is_twin }
 import ./litter { Slot, litter_size }
 
 const path: Path = "./kept-faces.dat"
@@ -85,31 +85,44 @@ pub fn drop(place: Slot, seen: Keeper) -> (Gallery, Bool) {
 }
 
 // Returns the gallery as it is afterward, and what became of the face.
-pub fn bring_back(dropped: Dropped) -> (Gallery, Homecoming) {
+pub fn bring_back(dropped: Dropped) -> (Gallery, Keeping) {
   // It only writes over a gallery that it has read, and leaves every face there in its place.
   claim never uses files except [io.lock, load, store]
   claim before store(was, now) {
     last load returned stored and was == stored and every place in 0..litter_size {
       now.places[place] == was.places[place]
-        or (place == dropped.place and was.places[place] is none)
+        or (was.places[place] is none and now.places[place]?.face == dropped.face)
     }
   }
 
-  // If it's reported home, that very face is in its own place, in the gallery that was stored.
+  // The place that's reported holds that very face, in the gallery that was stored.
   claim if succeeds { last store(_, now) returned _ and now == result.0 }
-  claim if succeeds and result.1 is :home { result.0.places[dropped.place]?.face == dropped.face }
+  claim if succeeds and result.1 is :added(at) { result.0.places[at]?.face == dropped.face }
 
-  // A refusal changes nothing, and only comes when a face is in the way.
-  claim if succeeds and result.1 is not :home { last load returned stored and stored == result.0 }
-  claim if succeeds and result.1 is :twin_at(at) { is_twin(result.0.places[at], dropped.face) }
-  claim if succeeds and result.1 is :place_taken { result.0.places[dropped.place] is not none }
+  // No other place has changed. It's the face's own if that was empty, and else the lowest empty
+  // one.
+  claim if succeeds and result.1 is :added(at) {
+    last load returned stored
+      and differs_only_at(stored, result.0, at)
+      and (at == dropped.place
+        or (stored.places[dropped.place] is not none
+          and every lower in 0..at { stored.places[lower] is not none }))
+  }
+
+  // A refusal changes nothing, and only comes for a twin or a full gallery.
+  claim if succeeds and result.1 is not :added(_) {
+    last load returned stored and stored == result.0
+  }
+
+  claim if succeeds and result.1 is :already_at(at) { is_twin(result.0.places[at], dropped.face) }
+  claim if succeeds and result.1 is :full { not result.0.places.has(none) }
 
   _lock = io.lock("./", max_wait) catch e { fail Failure.not_stored(e.reason) }
   was = load()
   var now = copy was
-  homecoming = now.bring_back(dropped)
+  keeping = now.bring_back(dropped)
   store(was, now)
-  (now, homecoming)
+  (now, keeping)
 }
 
 // Once this returns, `now` survives a power cut.

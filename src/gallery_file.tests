@@ -25,7 +25,7 @@ test "any face is found again after a power cut, in the one file that's left" (f
 }
 
 test "any face that's brought back is found again after a power cut" (face: Face, place: Slot) {
-  expect bring_back(Dropped { face, place }).1 == :home
+  expect bring_back(Dropped { face, place }).1 == :added(place)
   Disk.restart(each(0..4))
   expect keeper_at(load(), place).face == face and io.list_names(".") == ["kept-faces.dat"]
 }
@@ -152,21 +152,24 @@ test "runs that keep and drop at once never undo each other" {
 test "runs that keep and bring back at once never share a place, or undo each other" {
   _ = keep_two()
 
-  // They all want the third place, and the first is a keep, which would settle for the fourth.
+  // They all want the third place. The first is a keep, and the last is its twin.
   styles: List<Style> = [3, 4, 5, 3]
   places = simulate(() => tasks.map([0, 1, 2, 3], run => {
     face = uniform(styles[run])
-    if run == 0 {
-      :added(place) = keep(face).1 catch _ { Keeping.full } else return none
-      return some(Int(place))
+    (_, keeping) = (if run == 0 {
+      keep(face)
+    } else {
+      bring_back(Dropped { face, place: 2 })
+    }) catch _ {
+      return none
     }
 
-    is_home = (bring_back(Dropped { face, place: 2 }).1 is :home) catch _ { false }
-    if is_home { some(2) } else { none }
+    if keeping is :added(place) { some(Int(place)) } else { none }
   }))
 
   found = stored_styles()
-  expect found[..2] == [1, 2] and places.count(place => place == 2) <= 1
+  expect found[..2] == [1, 2]
+    and places.all(one => one is none or places.count(other => other == one) == 1)
   for run, reported in places {
     if reported is some(place) { expect found[place] == styles[run] }
   }

@@ -319,12 +319,14 @@ fn finish_dropping(edit state: State, key: Key) {
 fn take_back_drop(edit state: State) {
   // It asks for the face that's remembered, and forgets it just when it's back.
   claim before gallery_file.bring_back(dropped) { (old state).last_drop == dropped }
-  claim if gallery_file.bring_back returned (_, :home) {
+  claim if gallery_file.bring_back returned (_, :added(_)) {
     state.last_drop is none
-      and old state.last_drop is some(dropped)
-      and state.app.gallery.places[dropped.place]?.face == dropped.face
   } else {
     state.last_drop == old state.last_drop
+  }
+
+  claim every gallery_file.bring_back(dropped) returned outcome {
+    if outcome.1 is :added(at) { state.app.gallery.places[at]?.face == dropped.face }
   }
 
   // This run then knows the gallery as it was stored. A failure changes nothing.
@@ -353,22 +355,22 @@ fn take_back_drop(edit state: State) {
     return
   }
 
-  (now, homecoming) = gallery_file.bring_back(dropped) catch e {
+  (now, keeping) = gallery_file.bring_back(dropped) catch e {
     state.notice = explain(e)
     return
   }
 
   state.app.see_gallery(now)
-  if homecoming is :home { state.last_drop = none }
-  state.notice = match homecoming {
-    :home => "Brought the face back to place {dropped.place + 1}."
-    :twin_at(place) if now.places[place]?.face == dropped.face =>
+  if keeping is :added(_) { state.last_drop = none }
+  state.notice = match keeping {
+    :added(place) if place == dropped.place => "Brought the face back to place {place + 1}."
+    :added(place) => "Brought the face back to place {place + 1}, not its old one."
+    :already_at(place) if now.places[place]?.face == dropped.face =>
       "That face is already kept, in place {place + 1}."
-    :twin_at(place) => "Not brought back: place {place + 1} has a face with the same features."
+    :already_at(place) => "Not brought back: place {place + 1} has a face with the same features."
 
     // Making room with d is the obvious next step, and would lose the face for good.
-    :place_taken =>
-      "Not brought back: place {dropped.place + 1} is taken. A new drop would forget it."
+    :full => "No room: the gallery is full. A new drop would forget the face."
   }
 }
 

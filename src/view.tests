@@ -131,7 +131,7 @@ test "the mutation setting reaches the children" {
 }
 
 // The screen without its last line.
-fn faces_of(screen: Str) -> Text { screen.lines()[..23].join("\n") }
+fn faces_of(screen: Str) -> Text { screen.cut_last('\n').0 }
 
 test "b brings back the very same faces and marks, and f returns" {
   var player = Player()
@@ -1040,16 +1040,13 @@ test "a face that's brought back has lost its stars in every nine, and breeds li
   expect player.press("1 ") == direct.press("27 b ")
 }
 
-test "u leaves alone a face that has taken the place, and works once another run has dropped it" {
+test "u leaves alone a face that has taken the place, whichever run kept it" {
   var player = Player((77, 24), seed: 7), other = Player(seed: 7)
   [one, two, three, ..] = copy player.faces() else panic("there are nine")
   _ = player.press("k1k2g2d1")
   _ = if each(true, false) { player.press("gk3g") } else { other.press("k3") }
-  expect player.expect_gallery("u", [three, two], [2])
-    .contains("+1 kept  Not brought back: place 1 is taken. A new drop would forget it.")
-
-  _ = other.press("gd1")
-  expect player.expect_gallery("u", [one, two], [2]).contains("back to place 1.")
+  expect player.expect_gallery("u", [three, two, one], [2])
+    .contains("+1 kept  Brought the face back to place 3, not its old one.")
 }
 
 test "u names the place of a face with the same features, and doesn't take that for its own" {
