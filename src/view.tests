@@ -1172,3 +1172,71 @@ test "u is refused by a full gallery, and works once another run has made room" 
   kept[8] = four
   expect player.expect_gallery("u", kept, [1]).contains("back to place 9, not its old one.")
 }
+
+const open_again = "Not dropped: that face is new. Open the gallery again."
+const too_small = "Terminal too small: nothing dropped."
+
+// A run that has faces 1 and 2 on its gallery's screen, and the face that another run has since put
+// in place 1.
+fn player_and_newcomer() -> (Player, Face) {
+  var player = Player(seed: 7), other = Player(seed: 8)
+  _ = player.press("k1k2g")
+  _ = other.press("gd1gk1")
+  (player, other.faces()[0])
+}
+
+test "a second d leaves another run's new face alone, until the gallery is opened again" {
+  var (player, newcomer) = player_and_newcomer()
+  two = player.faces()[1]
+  is_one_burst = each(true, false)
+  if not is_one_burst {
+    _ = player.press("d1")
+    player.session.advance(each(250ms, 1m))
+  }
+
+  keys = if is_one_burst { "d1d1" } else { "d1" }
+  expect player.expect_gallery(keys, [newcomer, two]).contains(open_again)
+  player.expect_refusal("u", no_drop)
+  player.expect_refusal("??d1", open_again)
+  _ = player.expect_gallery("ggd1", [none, two])
+}
+
+test "a new face that a drop brings to light isn't dropped, but one that u brings back is" {
+  var (player, newcomer) = player_and_newcomer()
+  two = player.faces()[1]
+  expect player.expect_gallery("d2d1", [newcomer]).contains(open_again)
+  _ = player.expect_gallery("u", [newcomer, two])
+  player.expect_refusal("d1", open_again)
+  _ = player.expect_gallery("d2", [newcomer])
+}
+
+test "a face that's too new to drop can be starred, saved and bred" {
+  var (player, newcomer) = player_and_newcomer()
+  _ = player.expect_gallery("d11s1", [newcomer, player.faces()[1]], [1])
+  expect [cropped(saved_lines("face-1.txt"))] == pictures_of([newcomer])
+  expect status_of(player.press(" ")).starts_with(" Gen 2  ")
+  player.expect_children_of([newcomer])
+}
+
+test "d drops nothing on a terminal that's too small for the faces, and says so" {
+  (size, is_too_small) = each(((76, 22), true), ((80, 21), true), ((77, 22), false))
+  var player = Player(size, seed: 7)
+  _ = player.press("k1k2g")
+  for keys in ["d1", "d2", "d3"] {
+    expect status_of(player.press(keys)).contains(too_small) == is_too_small
+  }
+
+  expect stored_faces() == places_with(if is_too_small { player.faces()[..2] } else { [] })
+}
+
+test "a terminal that shrinks after the d stops the drop, and u still has the one before" {
+  var player = Player(seed: 7)
+  [one, two, ..] = copy player.faces() else panic("there are nine")
+  _ = player.press("k1k2gd1d")
+  player.session.resize((60, 20))
+  expect status_of(player.press("2")).contains(too_small)
+  expect player.press("u").contains("back to place 1.")
+  player.session.resize((80, 24))
+  _ = player.expect_gallery("", [one, two])
+  _ = player.expect_gallery("d2", [one])
+}
