@@ -20,7 +20,8 @@ None.
 10. A litter's parents are exactly the faces starred for that nine, kept or not, and every one
     contributes. A star never passes to the next face in the same place.
 11. Nothing that I do with the gallery loses or changes a litter.
-12. `d` never drops a face other than the one that I see.
+12. `d` never drops a face other than the one that I see, nor one that arrived from another run
+    since I opened the gallery, nor any face while none is shown.
 13. A stored gallery that's damaged or unreadable is left untouched.
 14. `u` brings back the very face that I dropped, down to its width and the spacing of its eyes,
     whenever there's room and no twin, unless the gallery can't be read or stored. It never moves or
@@ -62,6 +63,8 @@ None.
   nothing and says so.
 - A `d` that drops nothing doesn't count as a drop, even if another run had just dropped that face.
   One that's in doubt does count, since the face may be gone.
+- Only `g` from the nine opens the gallery. Closing the help doesn't, and nor does a terminal that
+  grows. A face that returns by a `u` that's in doubt is too new for `d`, like another run's.
 - `u` is refused while a face with the same eight features is kept, and names its place even in a
   full gallery. The drop is still remembered after any `u` that's refused or fails.
 - Keeping, dropping, taking back and looking have no effect on what's bred, beyond choosing the
@@ -87,4 +90,4 @@ None.
 - Only one face blinks at a time. A face's color goes with its hair, and color is never needed to
   tell faces or favorites apart.
 - On a terminal that's too small, a message takes the place of the faces, and the keys still work,
-  even `d`.
+  apart from the number after `d`. That says that it's too small, even for an empty place.

@@ -1,10 +1,11 @@
 // What the screen shows, and what each key does.
+import unix { Terminal }
 import extra/term_ui as ui
 import extra/tui { Key, Mods, Style }
 import ./album
 import ./app { App, differ_only_in_kept_stars, keeps_litters }
 import ./face { Face }
-import ./gallery { Dropped, is_twin }
+import ./gallery { Dropped, Keeper, is_twin }
 import ./gallery_file { Failure }
 import ./grid
 import ./help
@@ -24,15 +25,20 @@ pub data State {
   blinker: Slot? = none,
   prompt: Prompt? = none,
   last_drop: Dropped? = none,  // what u would bring back
+
+  // The gallery as it was last opened, and what u has brought back since. The screen may have newer
+  // faces, which nobody need have seen, so d only drops these.
+  droppable: [Keeper?; litter_size] = [none; litter_size],
 }
 
 // This runs again after every key or timer, so change the state only inside a handler.
 pub fn show(edit state: State) {
   ui.with_size((columns, rows) => {
     grid_rows = rows - 1  // The last is the status line.
+    is_too_small = not fits_faces(columns, rows)
     if state.prompt == :help {
       ui.canvas((edit frame) => help.paint(edit frame))
-    } else if columns < grid.min_columns or grid_rows < grid.min_rows {
+    } else if is_too_small {
       ui.text("Nine faces need a terminal of at least {grid.min_columns} by {grid.min_rows + 1}.")
       ui.spacer()
     } else {
@@ -48,13 +54,22 @@ pub fn show(edit state: State) {
     height = grid.portrait_height(grid_rows)
     ui.intercept_keys(event => match event {
       // Some terminals send Backspace as Ctrl-H.
-      :key(:char('h'), :ctrl) => press(edit state, :backspace, :plain, height)
-      :key(key, mods) => press(edit state, key, mods, height)
+      :key(:char('h'), :ctrl) => press(edit state, :backspace, :plain, height, is_too_small)
+      :key(key, mods) => press(edit state, key, mods, height, is_too_small)
       else => false
     })
   })
 
   blink(edit state)
+}
+
+fn fits_faces(columns: Int, rows: Int) -> Bool {
+  columns >= grid.min_columns and rows - 1 >= grid.min_rows
+}
+
+// term_ui may hand on a key before it has heard of a resize that came first.
+fn has_just_shrunk() -> Bool {
+  Terminal.size(:output) is :ok(columns, rows) and not fits_faces(columns, rows)
 }
 
 // Faces blink one at a time, since two that differ only in their pupils would look alike with their
@@ -101,7 +116,7 @@ fn face_at(state: State, slot: Slot) -> Face? {
 fn empty_place(place: Slot) -> Text { "Place {place + 1} is empty." }
 
 // Every key comes here. Returns false to pass it on to term_ui, which handles Ctrl-C and Ctrl-Z.
-fn press(edit state: State, key: Key, mods: Mods, height: Height) -> Bool {
+fn press(edit state: State, key: Key, mods: Mods, height: Height, is_too_small: Bool) -> Bool {
   // No key ever loses or changes a litter.
   claim keeps_litters(old state.app.history, state.app.history)
 
@@ -120,7 +135,7 @@ fn press(edit state: State, key: Key, mods: Mods, height: Height) -> Bool {
   spec is_on_a_face = slot_for(key) is some(slot) and face_at(old state, slot) is not none
   claim album.save.calls.size == Int(answered == :save and is_on_a_face)
   claim gallery_file.keep.calls.size == Int(answered == :keep)
-  claim gallery_file.drop.calls.size <= Int(answered == :drop)
+  claim gallery_file.drop.calls.size <= Int(answered == :drop and not is_too_small)
 
   // Only a plain u in the gallery brings a face back. Among the nine, it does nothing.
   spec is_u = key == :char('u') and mods is :plain and old state.prompt is none
@@ -131,6 +146,13 @@ fn press(edit state: State, key: Key, mods: Mods, height: Height) -> Bool {
   // A drop is remembered through every other key.
   claim if not takes_back and answered != :drop { state.last_drop == old state.last_drop }
 
+  // Only opening the gallery or bringing a face back lets d drop anything more.
+  claim if old state.screen is :nine and state.screen is :gallery {
+    state.droppable == state.app.gallery.places
+  } else {
+    takes_back or state.droppable == old state.droppable
+  }
+
   prompt = state.prompt.take()
   if mods is not :plain { return false }
   state.notice.clear()
@@ -139,7 +161,7 @@ fn press(edit state: State, key: Key, mods: Mods, height: Height) -> Bool {
     none => handle_key(edit state, key)
     some(:save) => finish_saving(edit state, key, height)
     some(:keep) => finish_keeping(edit state, key)
-    some(:drop) => finish_dropping(edit state, key)
+    some(:drop) => finish_dropping(edit state, key, is_too_small)
     some(:help) => {}
   }
 
@@ -229,6 +251,7 @@ fn open_gallery(edit state: State) {
   }
 
   state.app.see_gallery(now)
+  state.droppable = now.places
   state.screen = :gallery
 }
 
@@ -278,10 +301,15 @@ fn finish_keeping(edit state: State, key: Key) {
   }
 }
 
-fn finish_dropping(edit state: State, key: Key) {
+fn finish_dropping(edit state: State, key: Key, is_too_small: Bool) {
   // It asks to drop the very keeper that's shown under that number.
   claim before gallery_file.drop(place, seen) {
     slot_for(key) == place and (old state).app.gallery.places[place] == seen
+  }
+
+  // It never asks while no face is shown, or for one that came after the gallery was opened.
+  claim before gallery_file.drop(place, seen) {
+    not is_too_small and (old state).droppable[place] == seen
   }
 
   // The face that's remembered is the very one that was dropped, or may have been.
@@ -294,8 +322,19 @@ fn finish_dropping(edit state: State, key: Key) {
   }
 
   place = slot_for(key) else return
+  if is_too_small or has_just_shrunk() {
+    // The reason comes first, since a narrow terminal loses words from the end.
+    state.notice = "Terminal too small: nothing dropped."
+    return
+  }
+
   seen = state.app.gallery.places[place] else {
     state.notice = empty_place(place)
+    return
+  }
+
+  if state.droppable[place] != seen {
+    state.notice = "Not dropped: that face is new. Open the gallery again."
     return
   }
 
@@ -339,6 +378,14 @@ fn take_back_drop(edit state: State) {
       or any place in state.app.gallery.places { is_twin(place, dropped.face) }
   }
 
+  // That face is the only one that d may now drop and couldn't before.
+  claim every place in 0..litter_size {
+    state.droppable[place] == (old state).droppable[place]
+      or (last gallery_file.bring_back returned outcome
+        and outcome.1 == :added(place)
+        and state.droppable[place] == outcome.0.places[place])
+  }
+
   // No litter changes. No star is added, and a face that's still in its place loses none.
   claim state.app.at == old state.app.at
   claim differ_only_in_kept_stars(old state.app.history, state.app.history)
@@ -361,7 +408,11 @@ fn take_back_drop(edit state: State) {
   }
 
   state.app.see_gallery(now)
-  if keeping is :added(_) { state.last_drop = none }
+  if keeping is :added(place) {
+    state.last_drop = none
+    state.droppable[place] = now.places[place]
+  }
+
   state.notice = match keeping {
     :added(place) if place == dropped.place => "Brought the face back to place {place + 1}."
     :added(place) => "Brought the face back to place {place + 1}, not its old one."

@@ -3,11 +3,12 @@ import codec
 import io
 import sha256
 import system { FakeDisk }
+import unix { FakeTerminal }
 import ./face { Face, Feature }
 import ./samples { keeper_at, uniform }
 import ./screens { cropped, pictures_in_gallery, pictures_of, pictures_on, starred_numbers }
 
-with Fs, Disk, FileInfo, FileControl = FakeDisk.new()
+with Fs, Disk, FileInfo, FileControl = FakeDisk.new(), Terminal = FakeTerminal.new()
 
 type Player { state: State, session: ui.Session }
 
@@ -1239,6 +1240,13 @@ test "a terminal that shrinks after the d stops the drop, and u still has the on
   player.session.resize((80, 24))
   _ = player.expect_gallery("", [one, two])
   _ = player.expect_gallery("d2", [one])
+}
+
+test "a terminal that has shrunk stops a drop, even before the screen is drawn again" {
+  var player = Player()
+  _ = player.press("k1gd")
+  (Terminal.columns, Terminal.rows) = each((76, 22), (77, 21))
+  expect player.expect_gallery("1", [player.faces()[0]]).contains(too_small)
 }
 
 // With few places and faces, two runs often meet at the same one.
