@@ -181,3 +181,31 @@ test "a change gives up on a run that never lets go, and looking doesn't wait" {
   expect change(each(Change.all), first) fails Failure.not_stored(:busy)
   expect stored_styles() == padded([1, 2])
 }
+
+// Keeps a face as a run in that folder does on a slow disk, where `file` is its gallery.
+fn keep_slowly_in(folder: Path, file: Path, face: Face) -> Keeping {
+  _lock = io.lock(folder)
+  var gallery = load()
+  keeping = gallery.keep(face)
+  _ = tasks.sleep(1s)
+  io.save(file, encode(gallery))
+  keeping
+}
+
+test "a keep through a link and one in the folder that it leads to are both stored" {
+  io.make_folders("sub")
+  file_details.make_symlink("sub/kept-faces.dat", path)
+  expect keep(uniform(1)).1 == :added(0) and io.list_names("sub") == ["kept-faces.dat"]
+
+  keepings = tasks.map([true, false], is_in_sub => {
+    if is_in_sub {
+      return keep_slowly_in("sub/", "sub/kept-faces.dat", uniform(2))
+    }
+
+    _ = tasks.sleep(500ms)
+    keep(uniform(3)).1
+  })
+
+  expect keepings == [:added(1), :added(2)] and stored_styles() == padded([1, 2, 3])
+  expect file_details.link_target(path) == "sub/kept-faces.dat".bytes
+}
