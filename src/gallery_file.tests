@@ -209,3 +209,64 @@ test "a keep through a link and one in the folder that it leads to are both stor
   expect keepings == [:added(1), :added(2)] and stored_styles() == padded([1, 2, 3])
   expect file_details.link_target(path) == "sub/kept-faces.dat".bytes
 }
+
+// A step on the way from the working folder to the gallery's file.
+type Link = to_subfolder | to_sibling | to_other_name | by_full_path | through_folder_link
+
+// Lays a chain of links from the gallery's name. Returns the folder that the file is then really
+// in, and the file. That doesn't exist yet.
+fn lay_links(links: [Link]) -> (Path, Path) {
+  var folder = ".", name = "kept-faces.dat"
+  for step, link in links.first_items(4) {
+    at = system.any_path("{folder}/{name}")
+    (target, next_folder) = match link {
+      :to_subfolder => ("d{step}/", "{folder}/d{step}")
+      :to_sibling if folder != "." => ("../d{step}/", "{folder.cut_last('/').0}/d{step}")
+      :to_sibling | :to_other_name => ("", copy folder)
+      :by_full_path => ("/here/d{step}/", "./d{step}")
+      :through_folder_link => {
+        file_details.make_symlink(
+          system.any_path("/here/d{step}"),
+          system.any_path("{folder}/l{step}"),
+        )
+        ("l{step}/", "./d{step}")
+      }
+    }
+
+    if target.is_empty() { name = "gallery-{step}" }
+    folder = next_folder
+    io.make_folders(system.any_path(folder))
+    file_details.make_symlink(system.any_path(target + name), at)
+    io.sync_parent(at)
+  }
+
+  (system.any_path("{folder}/"), system.any_path("{folder}/{name}"))
+}
+
+test "by any chain of links, a change takes turns with runs in the file's own folder" (
+  links: List<Link>,
+  kind: Change,
+) {
+  (folder, file) = lay_links(links)
+  first = keep_two()
+  lock = io.lock(folder)
+  expect change(kind, first) fails Failure.not_stored(:busy)
+  _ = take lock
+
+  expected = change(kind, first)
+  Disk.restart(Sim.below(9))
+  expect stored_styles() == expected and decode(io.read(file)) == load()
+}
+
+test "by any chain of links, a keep that its own run never synced lasts once it's reported" (
+  links: List<Link>,
+) {
+  (folder, file) = lay_links(links)
+  var gallery = Gallery.empty()
+  _ = gallery.keep(uniform(1))
+  io.save("{folder}new", encode(gallery))
+  io.rename("{folder}new", file, durable: false)
+  expect keep(uniform(1)).1 == :already_at(0)
+  Disk.restart(each(0..10))
+  expect stored_styles() == padded([1])
+}
