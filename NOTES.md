@@ -1,7 +1,9 @@
 # Notes
 
 ## Open questions
-None.
+- Should a link be able to lead out of the working folder? The program may only touch files in that
+  folder and below it, so a run whose kept-faces.dat leads elsewhere, as to ../kept-faces.dat, is
+  told that access is denied. Sharing between sibling folders would need wider limits.
 
 ## Rules that must always hold
 1. Every child takes after the faces I chose: at least half of its eight features are one
@@ -16,7 +18,8 @@ None.
    and it has the very same nine faces.
 8. Going back and then forward returns me to the litter that I left.
 9. A kept face stays in its place, the very same face, until I drop it, however the program ends.
-   Two runs in one folder never undo each other's keeps or drops.
+   Runs that reach the same gallery, directly or by symbolic links, never undo each other's keeps,
+   drops or returns.
 10. A litter's parents are exactly the faces starred for that nine, kept or not, and every one
     contributes. A star never passes to the next face in the same place.
 11. Nothing that I do with the gallery loses or changes a litter.

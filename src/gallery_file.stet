@@ -1,7 +1,9 @@
-// Stores the gallery in the working folder. Each change starts from what's stored at that moment,
-// and has the folder's lock until it's done, so runs that share a folder never undo each other.
+// Stores the gallery in the working folder, or where a link there leads. Each change starts from
+// what's stored at that moment, and locks the file's own folder until it's done, so runs that share
+// a gallery never undo each other.
 import bytes
 import crc
+import file_details
 import io
 import system { FsError }
 import ./face { Face }
@@ -43,7 +45,7 @@ fn read_file() -> List<u8> {
 // Returns the gallery as it is afterward, and what became of the face.
 pub fn keep(face: Face) -> (Gallery, Keeping) {
   // It only writes over a gallery that it has read, and leaves every face there in its place.
-  claim never uses files except [io.lock, load, store]
+  claim never uses files except [take_turn, load, store]
   claim before store(was, now) {
     last load returned stored and was == stored and every place in 0..litter_size {
       was.places[place] is none or now.places[place] == was.places[place]
@@ -55,7 +57,7 @@ pub fn keep(face: Face) -> (Gallery, Keeping) {
   claim if succeeds and result.1 is :added(at) { result.0.places[at]?.face == face }
   claim if succeeds and result.1 is :already_at(at) { is_twin(result.0.places[at], face) }
 
-  _lock = io.lock("./", max_wait) catch e { fail Failure.not_stored(e.reason) }
+  _lock = take_turn()
   was = load()
   var now = copy was
   keeping = now.keep(face)
@@ -66,7 +68,7 @@ pub fn keep(face: Face) -> (Gallery, Keeping) {
 // Returns the gallery as it is afterward, and false if another run had already dropped that keeper.
 pub fn drop(place: Slot, seen: Keeper) -> (Gallery, Bool) {
   // It only writes over a gallery that it has read, and takes nothing but the keeper that was seen.
-  claim never uses files except [io.lock, load, store]
+  claim never uses files except [take_turn, load, store]
   claim before store(was, now) {
     last load returned stored and was == stored and every other in 0..litter_size {
       now.places[other]
@@ -76,7 +78,7 @@ pub fn drop(place: Slot, seen: Keeper) -> (Gallery, Bool) {
 
   claim if succeeds { last store(_, now) returned _ and now == result.0 }
 
-  _lock = io.lock("./", max_wait) catch e { fail Failure.not_stored(e.reason) }
+  _lock = take_turn()
   was = load()
   var now = copy was
   is_dropped = now.drop(place, seen)
@@ -87,7 +89,7 @@ pub fn drop(place: Slot, seen: Keeper) -> (Gallery, Bool) {
 // Returns the gallery as it is afterward, and what became of the face.
 pub fn bring_back(dropped: Dropped) -> (Gallery, Keeping) {
   // It only writes over a gallery that it has read, and leaves every face there in its place.
-  claim never uses files except [io.lock, load, store]
+  claim never uses files except [take_turn, load, store]
   claim before store(was, now) {
     last load returned stored and was == stored and every place in 0..litter_size {
       now.places[place] == was.places[place]
@@ -117,7 +119,7 @@ pub fn bring_back(dropped: Dropped) -> (Gallery, Keeping) {
   claim if succeeds and result.1 is :already_at(at) { is_twin(result.0.places[at], dropped.face) }
   claim if succeeds and result.1 is :full { not result.0.places.has(none) }
 
-  _lock = io.lock("./", max_wait) catch e { fail Failure.not_stored(e.reason) }
+  _lock = take_turn()
   was = load()
   var now = copy was
   keeping = now.bring_back(dropped)
@@ -125,15 +127,34 @@ pub fn bring_back(dropped: Dropped) -> (Gallery, Keeping) {
   (now, keeping)
 }
 
+// Where the file really is, or will be, past any links. The limits in package.stet keep those from
+// leading out of the working folder.
+fn real_path() -> Path {
+  file_details.resolve_link(path) catch e {
+    _ = load()  // If it can't be read either, say that, as g would.
+    fail Failure.not_stored(e.reason)
+  }
+}
+
+// Keeps every other run from changing the gallery, until the lock is dropped.
+fn take_turn() -> io.Lock {
+  claim never uses files except [io.lock, real_path]
+
+  // Check warns that it can't trace this folder. The runtime holds it to the limits.
+  folder = real_path().parent() else "."
+  io.lock("{folder}/", max_wait) catch e { fail Failure.not_stored(e.reason) }
+}
+
 // Once this returns, `now` survives a power cut.
 fn store(was: Gallery, now: Gallery) {
   claim if succeeds and now != was { last save(saved) returned _ and saved == now }
   claim before save(saved) { saved == now or saved == was }
-  claim never uses files except [io.sync_parent, load, save]
+  claim never uses files except [io.sync_parent, load, real_path, save]
 
   // The run that saved this may have been killed just before its own sync.
   if now == was {
-    return io.sync_parent(path) catch e { fail Failure.not_stored(e.reason) }
+    file = real_path()
+    return io.sync_parent(file) catch e { fail Failure.not_stored(e.reason) }
   }
 
   save(now) catch e {

@@ -1,8 +1,9 @@
 // Types into the built program, PROGRAM, on a terminal of its own, and checks what it draws.
 //
-// Keep this to starting, a few keys, a long family, a full gallery and quitting. Test screens with
-// a ui.Session.
+// Keep this to starting, a few keys, a long family, a full gallery, quitting, and runs in two
+// folders, which a fake disk can't have. Test screens with a ui.Session.
 import exec
+import file_details
 import io
 import net
 import settings
@@ -17,17 +18,31 @@ fn wait_for(terminal: net.Conn, edit screen: tui.Pane, text: Str) {
   }
 }
 
-fn main() {
+fn start(folder: Path) -> exec.Child {
   program = settings.program("PROGRAM") else panic("PROGRAM isn't set")
   options = exec.Start {
     input: :terminal,
     output: :terminal,
     rows: 24,
     columns: 80,
+    folder,
     input_permit: exec.any_input(),
   }
 
   :started(child) = exec.start(program, options) else panic("it didn't start")
+  child
+}
+
+fn quit(child: exec.Child, terminal: net.Conn) {
+  terminal.add("q".bytes)
+
+  // Read to the end, since it can't end while the terminal's buffer is full.
+  while tasks.limit_waits(10s, () => terminal.next()) is not none {}
+  if not exec.wait_for_end(child) is :exited(0) { panic("it didn't end cleanly") }
+}
+
+fn play_alone() {
+  child = start(".")
   terminal = Exec.stream(child, :input) else panic("it has no terminal")
   var screen = tui.Pane.new(80, 24, 0)
   wait_for(terminal, edit screen, "1-9 pick")
@@ -53,9 +68,37 @@ fn main() {
   terminal.add("gf".bytes)
   wait_for(terminal, edit screen, "Gen 1001")
   if io.list_names(".") != ["face-1.txt", "kept-faces.dat"] { panic("it left other files") }
-  terminal.add("q".bytes)
+  quit(child, terminal)
+}
 
-  // Read to the end, since it can't end while the terminal's buffer is full.
-  while tasks.limit_waits(10s, () => terminal.next()) is not none {}
-  if not exec.wait_for_end(child) is :exited(0) { panic("it didn't end cleanly") }
+// With no seed, each run has faces of its own.
+fn share_by_a_link() {
+  io.make_folders("linked/sub")
+  file_details.make_symlink("sub/kept-faces.dat", "linked/kept-faces.dat")
+  (outer_run, inner_run) = (start("linked"), start("linked/sub"))
+  outer = Exec.stream(outer_run, :input) else panic("it has no terminal")
+  inner = Exec.stream(inner_run, :input) else panic("it has no terminal")
+  var outer_screen = tui.Pane.new(80, 24, 0), inner_screen = tui.Pane.new(80, 24, 0)
+  wait_for(outer, edit outer_screen, "1-9 pick")
+  wait_for(inner, edit inner_screen, "1-9 pick")
+  outer.add("k9".bytes)
+  wait_for(outer, edit outer_screen, "Kept face 9 in place 1.")
+
+  outer.add("k1k2k3k4".bytes)
+  inner.add("k1k2k3k4".bytes)
+  wait_for(outer, edit outer_screen, "Kept face 4")
+  wait_for(inner, edit inner_screen, "Kept face 4")
+  inner.add("g123456789".bytes)
+  wait_for(inner, edit inner_screen, "+9 kept")
+  if file_details.link_target("linked/kept-faces.dat") != "sub/kept-faces.dat".bytes {
+    panic("the link has changed")
+  }
+
+  quit(outer_run, outer)
+  quit(inner_run, inner)
+}
+
+fn main() {
+  play_alone()
+  share_by_a_link()
 }
