@@ -1,8 +1,9 @@
 // These tests play the whole program, from its command line, on a simulated machine.
+import io
 import random
 import extra/tui
 import server/scenarios {
-  HostProcess, becomes_true, read_file, read_file_bytes, start_command, write_file,
+  HostProcess, becomes_true, read_file, read_file_bytes, set_disk_fault, start_command, write_file,
 }
 import ./app { App }
 import ./face { Face }
@@ -178,5 +179,43 @@ test "a run that finds the gallery overwritten says so, breeds, and leaves it" w
     expect comes_to_show(second, litter_a())
     second.type_text("q")
     expect second.wait_for_exit(1s) == 0 and read_file("kept-faces.dat") == "hello"
+  })
+}
+
+const glance = 100ms
+
+// Watches the screen until it says this, and expects that to go 4 s later, to within a glance.
+fn expect_for_4_seconds(program: HostProcess, words: Str) {
+  for _ in 0..300 {
+    if screen_of(program).contains(words) { break }
+    scenarios.wait(glance)
+  }
+
+  scenarios.wait(4s - glance * 2)
+  expect screen_of(program).contains(words)
+  scenarios.wait(glance * 3)
+  expect screen_of(program).contains("1-9 pick")
+}
+
+test "a keep or a save that stalls and then fails says why for 4 s" with scenarios {
+  (keys, words) = each(("k1", "can't be stored"), ("s1", "Not saved"))
+  scenarios.run(main.main, autostart: false, () => {
+    program = start_faces("--seed 7")
+    set_disk_fault(:stalled("."))
+    program.type_text(keys)
+    scenarios.wait(4500ms)
+    set_disk_fault(:full)
+    expect_for_4_seconds(program, words)
+  })
+}
+
+test "a u that waits in vain for another run says so for 4 s" with scenarios {
+  keys = each("u", "uu")
+  scenarios.run(main.main, autostart: false, () => {
+    program = start_faces("--seed 7")
+    press(program, "k1gd1", "Dropped")
+    _lock = scenarios.main_host().run_function(() => io.lock("./"))
+    program.type_text(keys)
+    expect_for_4_seconds(program, "it's busy")
   })
 }
