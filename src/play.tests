@@ -219,3 +219,28 @@ test "a u that waits in vain for another run says so for 4 s" with scenarios {
     expect_for_4_seconds(program, "it's busy")
   })
 }
+
+// Keys that wait for the disk, and the message that they end with.
+table SlowCommand | keys: Str | words: Str {
+  save            | "s3"      | "Saved face 3"
+  keep            | "k3"      | "Kept face 3"
+  keep_again      | "k1"      | "already kept"
+  drop            | "gd1"     | "Dropped the face"
+  take_back       | "gu"      | "Brought the face back"
+  several         | "k3k4k5"  | "Kept face 5"
+  then_a_quick    | "k3b"     | "first generation"
+  then_with_alt   | "k3\x1bx" | "Kept face 3"
+}
+
+test "any message stays for 4 s from when it appears, however slow the disk was" with scenarios {
+  command = each(SlowCommand.all)
+  sync_time = each(300ms, 4500ms)
+  scenarios.run(main.main, autostart: false, () => {
+    program = start_faces("--seed 7")
+    press(program, "k1k2gd2g", "Gen 1  1-9 pick")
+    scenarios.wait(1s)
+    set_disk_fault(:slow(sync_time))
+    program.type_text(command.keys)
+    expect_for_4_seconds(program, command.words)
+  })
+}
