@@ -87,9 +87,9 @@
   key closes the help, and does nothing else. Ctrl-C still quits. A paste is ignored, as is a key
   that the terminal library has no name for.
 - A message takes the place of the hints, apart from those for `-/+`, `f`, `[` and `]`, for 4
-  seconds or until the next plain key. If it's too long to fit beside the generation and the
-  mutation setting, as a failed save's may be, it takes their place too. A prompt has all of the
-  line but the count of starred kept faces.
+  seconds from when it appears, however long the work before it took, or until the next plain key.
+  If it's too long to fit beside the generation and the mutation setting, as a failed save's may be,
+  it takes their place too. A prompt has all of the line but the count of starred kept faces.
 - Only one face blinks at a time. A face's color goes with its hair, and color is never needed to
   tell faces or favorites apart.
 - On a terminal that's too small, a message takes the place of the faces, and the keys still work,

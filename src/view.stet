@@ -14,14 +14,16 @@ import ./portrait { Height }
 import ./status { Prompt, Screen }
 
 const notice_time = 4s
+const next_frame = 1ms  // A timer of 0s would go off before this frame is drawn.
 const blink_time = 150ms
 const time_between_blinks = 700ms
 
 pub data State {
   app: App,
   screen: Screen = :nine,
-  notice: Text = "",   // shown in place of most keys
-  notice_id: Int = 0,  // tells a notice from an earlier one with the same words
+  notice: Text = "",             // shown in place of most keys
+  notice_id: Int = 0,            // tells a notice from an earlier one with the same words
+  drawn_notice_id: Int? = none,  // the last notice that has reached the screen
   blinker: Slot? = none,
   prompt: Prompt? = none,
   last_drop: Dropped? = none,  // what u would bring back
@@ -87,8 +89,14 @@ fn status_line(edit state: State, columns: Int) {
   if state.notice.is_empty() { return bar(status.keys(state.app, state.screen, columns)) }
   bar(status.notice(state.app, state.screen, state.notice, columns))
 
-  // The timer is named after the notice, so a new notice gets its full time.
-  if ui.after("notice {state.notice_id}", notice_time) { state.notice.clear() }
+  // term_ui's clock stands still until the frame is drawn, however long the keys' work has taken.
+  // So the notice's time starts in the next frame. The timers are named after the notice, so that a
+  // new one gets its full time.
+  if state.drawn_notice_id != state.notice_id {
+    if ui.after("drawn {state.notice_id}", next_frame) { state.drawn_notice_id = state.notice_id }
+  } else if ui.after("notice {state.notice_id}", notice_time) {
+    state.notice.clear()
+  }
 }
 
 fn bar(text: Str) { ui.label(text, style: Style { reverse: true }) }

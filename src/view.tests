@@ -23,6 +23,13 @@ fn Player.press(edit self, keys: Str) -> Text {
   @session.render((edit provider) => with ui.View = edit provider { show(edit state) }).text()
 }
 
+// Lets this long pass from the frame after this one, which is when a notice's time starts.
+fn Player.wait(edit self, time: Duration) {
+  @session.advance(next_frame)
+  _ = @press("")
+  @session.advance(time)
+}
+
 fn Player.faces(self) -> List<Face> { @state.app.current().litter.faces }
 
 fn saved_lines(name: Str) -> List<Text> { io.read_text("./{name}").lines().map(line => Text(line)) }
@@ -80,7 +87,7 @@ test "breeding with no favorite only says what to do, until the next key or for 
   var player = Player()
   before = player.state.app.current().litter
   expect player.press(" ").contains("Pick a favorite first")
-  if each(true, false) { _ = player.press("11") } else { player.session.advance(5s) }
+  if each(true, false) { _ = player.press("11") } else { player.wait(5s) }
   expect player.press("").contains("Gen 1  1-9 pick")
   expect player.state.app.current().litter == before
 }
@@ -88,21 +95,21 @@ test "breeding with no favorite only says what to do, until the next key or for 
 test "a notice that's given again doesn't vanish with the first" {
   var player = Player()
   _ = player.press(" ")
-  player.session.advance(3900ms)
+  player.wait(3900ms)
   _ = player.press(" ")
-  player.session.advance(200ms)
+  player.wait(200ms)
   expect player.press("").contains("Pick a favorite first")
 }
 
-test "every notice stays for 4 s from its own key, whatever came before" {
+test "every notice stays for 4 s from when it appears, whatever came before" {
   // With one generation and no favorite, each of these gives a notice.
   commands: List<Text> = [" ", "b", "f", "[", "]", "s1"]
   var player = Player()
   _ = player.press(each(commands))
-  player.session.advance(each(100ms, 3900ms, 5s))
+  player.wait(each(100ms, 3900ms, 5s))
   _ = player.press("")
   noticed = player.press(each(commands)).lines()[23]
-  player.session.advance(3900ms)
+  player.wait(3900ms)
   expect player.press("").lines()[23] == noticed and not noticed.contains("1-9 pick")
   player.session.advance(100ms)
   expect player.press("").contains("1-9 pick")
