@@ -1332,3 +1332,15 @@ test "whatever another run and the terminal do, d drops just the faces that I co
     expect stored_faces() == expected
   }
 }
+
+test "the keypad's 1 and Enter, as tmux sends them, breed the litter that 1 and Space do" {
+  var player = Player(seed: 7), direct = Player(seed: 7)
+  expect player.press("1\n") == direct.press("1 ")
+}
+
+test "a line feed only cancels a prompt" {
+  var player = Player(seed: 7)
+  before = player.press("1")
+  expect player.press("k\n") == before and starred_numbers(before) == [1]
+  expect io.list_names(".").is_empty()
+}
