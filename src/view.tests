@@ -363,15 +363,19 @@ test "moving about has no effect on what's bred from the same parents" {
 }
 
 // Terminals differ in what they send for a key, by their settings and their keypad's mode.
-table OtherKey | codes: List<Text>    | main_key: Str {
-  enter        | ["\r", "\x1bOM"]     | " "
-  underscore   | ["_"]                | "-"
-  down         | ["\x1b[B", "\x1bOB"] | "-"
-  equals       | ["="]                | "+"
-  up           | ["\x1b[A", "\x1bOA"] | "+"
-  left         | ["\x1b[D", "\x1bOD"] | "b"
-  backspace    | ["\x7f", "\x08"]     | "b"
-  right        | ["\x1b[C", "\x1bOC"] | "f"
+table OtherKey | codes: List<Text>      | main_key: Str {
+  enter        | ["\r", "\n", "\x1bOM"] | " "
+  keypad_one   | ["\x1bOq"]             | "1"
+  keypad_nine  | ["\x1bOy"]             | "9"
+  keypad_minus | ["\x1bOm"]             | "-"
+  keypad_plus  | ["\x1bOk"]             | "+"
+  underscore   | ["_"]                  | "-"
+  down         | ["\x1b[B", "\x1bOB"]   | "-"
+  equals       | ["="]                  | "+"
+  up           | ["\x1b[A", "\x1bOA"]   | "+"
+  left         | ["\x1b[D", "\x1bOD"]   | "b"
+  backspace    | ["\x7f", "\x08"]       | "b"
+  right        | ["\x1b[C", "\x1bOC"]   | "f"
 }
 
 test "the other keys for a command do just what its main key does, however they're sent" {
@@ -384,6 +388,19 @@ test "the other keys for a command do just what its main key does, however they'
   _ = other.press("27 4 b11")
   screen = player.press(key)
   expect screen == other.press(main_key) and screen != before
+}
+
+test "the other keys do what the main key does on each screen, and at each prompt or message" {
+  other_key = each(OtherKey.all)
+  code = each(other_key.codes)
+  lead_up = each("k1", "k", "s", "?", "11", "g", "g1", "g3", "gd", "gs", "g?")
+  outcomes = [code, Text(other_key.main_key)].map(key => {
+    for name in io.list_names(".") { io.remove("./{name}") }
+    var player = Player()
+    (player.press("k227 4 b" + lead_up + key), stored_faces(), io.list_names("."))
+  })
+
+  expect outcomes[0] == outcomes[1]
 }
 
 test "a key that has no command changes nothing" {
