@@ -83,6 +83,7 @@
   can't be put back, the message says that the change is in doubt.
 - A portrait is saved at the height that it has on the screen, with its eyes open. A save that fails
   says why, and the program goes on.
+- A line feed, which is Ctrl-J, does all that Enter does.
 - Any key but 1 to 9 cancels the prompt to save, keep or drop, and so does a number with Alt. Any
   key closes the help, and does nothing else. Ctrl-C still quits. A paste is ignored, as is a key
   that the terminal library has no name for.

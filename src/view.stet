@@ -55,8 +55,10 @@ pub fn show(edit state: State) {
     status_line(edit state, columns)
     height = grid.portrait_height(grid_rows)
     ui.intercept_keys(event => match event {
-      // Some terminals send Backspace as Ctrl-H.
+      // Some terminals send Backspace as Ctrl-H, and tmux sends the keypad's Enter as a line feed,
+      // which is Ctrl-J.
       :key(:char('h'), :ctrl) => press(edit state, :backspace, :plain, height, is_too_small)
+      :key(:char('j'), :ctrl) => press(edit state, :enter, :plain, height, is_too_small)
       :key(key, mods) => press(edit state, key, mods, height, is_too_small)
       else => false
     })

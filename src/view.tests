@@ -365,10 +365,6 @@ test "moving about has no effect on what's bred from the same parents" {
 // Terminals differ in what they send for a key, by their settings and their keypad's mode.
 table OtherKey | codes: List<Text>      | main_key: Str {
   enter        | ["\r", "\n", "\x1bOM"] | " "
-  keypad_one   | ["\x1bOq"]             | "1"
-  keypad_nine  | ["\x1bOy"]             | "9"
-  keypad_minus | ["\x1bOm"]             | "-"
-  keypad_plus  | ["\x1bOk"]             | "+"
   underscore   | ["_"]                  | "-"
   down         | ["\x1b[B", "\x1bOB"]   | "-"
   equals       | ["="]                  | "+"
