@@ -1,5 +1,6 @@
 import random
 import ./face { Feature, Notch }
+import ./likeness { in_common, surprises }
 import ./portrait
 import ./samples { uniform }
 
@@ -10,16 +11,6 @@ test "nine strangers have no feature in common" (seed: u64) {
   for feature in Feature.all {
     expect Set.of(faces.map(face => face.style(feature))).size == 9
   }
-}
-
-fn in_common(a: Face, b: Face) -> List<Feature> {
-  Feature.all.filter(feature => a.style(feature) == b.style(feature))
-}
-
-fn surprises(child: Face, favorites: [Face]) -> Int {
-  Feature.all.count(
-    feature => favorites.all(parent => parent.style(feature) != child.style(feature))
-  )
 }
 
 // The rules of breeding, as NOTES.md words them.

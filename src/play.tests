@@ -9,6 +9,7 @@ import ./app { App }
 import ./face { Face }
 import ./litter
 import ./main
+import ./samples { first_nine }
 import ./screens { pictures_in_gallery, pictures_of, pictures_on }
 
 fn screen_of(program: HostProcess) -> Text {
@@ -74,8 +75,6 @@ fn expect_gallery(program: HostProcess, faces: [Face?]) {
   expect becomes_true(1s, () => pictures_on(screen_of(program)) == pictures_in_gallery(faces))
   expect not screen_of(program).contains("★")
 }
-
-fn first_nine(seed: u64) -> List<Face> { App.new(seed).current().litter.faces }
 
 // What 2, 7 and Space give with seed 7.
 fn litter_a() -> App {

@@ -2,6 +2,11 @@
 import ./face { Face }
 import ./portrait { Height }
 
+// The screen without its last line.
+pub fn faces_of(screen: Str) -> Text { screen.cut_last('\n').0 }
+
+pub fn status_of(screen: Str) -> Text { screen.cut_last('\n').1 else panic("there's only one row") }
+
 // What's between the rules, from one number down to the next. `picture` is all that's there apart
 // from the number, the star and the bars.
 pub data Cell { number: Int, is_starred: Bool, has_bars: Bool, picture: List<Text> }

@@ -14,7 +14,7 @@ import ./portrait { Height }
 import ./status { Prompt, Screen }
 
 const notice_time = 4s
-const next_frame = 1ms  // A timer of 0s would go off before this frame is drawn.
+pub const next_frame = 1ms  // A timer of 0s would go off before this frame is drawn.
 const blink_time = 150ms
 const time_between_blinks = 700ms
 

@@ -1,38 +1,16 @@
 // A Session runs the view with no terminal.
-import codec
 import io
-import sha256
 import system { FakeDisk }
 import unix { FakeTerminal }
 import ./face { Face, Feature }
-import ./samples { keeper_at, uniform }
-import ./screens { cropped, pictures_in_gallery, pictures_of, pictures_on, starred_numbers }
+import ./likeness { in_common, surprises }
+import ./player { Player, no_drop, places_with, player_at, saved_lines, stored_faces }
+import ./samples { first_nine, keeper_at, uniform }
+import ./screens {
+  cropped, faces_of, pictures_in_gallery, pictures_of, pictures_on, starred_numbers, status_of,
+}
 
 with Fs, Disk, FileInfo, FileControl = FakeDisk.new(), Terminal = FakeTerminal.new()
-
-type Player { state: State, session: ui.Session }
-
-fn Player.new(size: (Int, Int) = (80, 24), seed: u64 = 1) -> Player {
-  Player { state: State { app: App.new(seed) }, session: ui.Session.new(size) }
-}
-
-// Types the keys, and returns the text that's then on the screen.
-fn Player.press(edit self, keys: Str) -> Text {
-  @session.send_keys(keys)
-  edit state = @state
-  @session.render((edit provider) => with ui.View = edit provider { show(edit state) }).text()
-}
-
-// Lets this long pass from the frame after this one, which is when a notice's time starts.
-fn Player.wait(edit self, time: Duration) {
-  @session.advance(next_frame)
-  _ = @press("")
-  @session.advance(time)
-}
-
-fn Player.faces(self) -> List<Face> { @state.app.current().litter.faces }
-
-fn saved_lines(name: Str) -> List<Text> { io.read_text("./{name}").lines().map(line => Text(line)) }
 
 test "all nine faces are whole on any terminal that's large enough, and tall if they fit" {
   size = each((77, 22), (78, 23), (80, 24), (121, 32), (77, 33), (200, 60))
@@ -67,9 +45,7 @@ test "a number stars the face under that number, and that's the face that breeds
   parent = player.faces().first_where(face => pictures_of([face]) == [chosen])
     else panic("that face isn't in the litter")
   _ = player.press(" ")
-  for child in player.faces() {
-    expect Feature.all.count(feature => child.style(feature) == parent.style(feature)) >= 5
-  }
+  for child in player.faces() { expect in_common(child, parent).size >= 5 }
 }
 
 test "Space or Enter breeds the favorites, and their children start unmarked" {
@@ -78,9 +54,7 @@ test "Space or Enter breeds the favorites, and their children start unmarked" {
   screen = player.press("7" + each(" ", "\r"))
   expect screen.count("★") == 0
   expect pictures_on(screen) == pictures_of(player.faces())
-  for child in player.faces() {
-    expect Feature.all.count(feature => child.style(feature) == parent.style(feature)) >= 5
-  }
+  for child in player.faces() { expect in_common(child, parent).size >= 5 }
 }
 
 test "breeding with no favorite only says what to do, until the next key or for a while" {
@@ -129,17 +103,9 @@ test "the mutation setting reaches the children" {
   parents = copy tame.faces()[..2]
   _ = tame.press("--12 ")
   _ = feral.press("++12 ")
-  surprises = [tame, feral].map(player => player.faces().sum(child => {
-    Feature.all.count(
-      feature => parents.all(parent => parent.style(feature) != child.style(feature))
-    )
-  }))
-
-  expect surprises[0] <= 3 and surprises[1] >= 15
+  totals = [tame, feral].map(player => player.faces().sum(child => surprises(child, parents)))
+  expect totals[0] <= 3 and totals[1] >= 15
 }
-
-// The screen without its last line.
-fn faces_of(screen: Str) -> Text { screen.cut_last('\n').0 }
 
 test "b brings back the very same faces and marks, and f returns" {
   var player = Player()
@@ -159,12 +125,6 @@ test "breeding again after going back gives a new litter" {
   first_try = player.press("27 ")
   second_try = player.press("b ")
   expect second_try.contains("Gen 2") and second_try != first_try
-}
-
-// A short hash of the nine faces' features.
-fn Player.fingerprint(self) -> Text {
-  genes = @faces().map(face => "{face.styles[..]} {face.width} {face.eye_spacing}")
-  codec.hex(sha256.sha256(genes.join("\n"))[..4])
 }
 
 test "a seed and the keys breed the faces that they always have" {
@@ -431,22 +391,6 @@ test "a stray Space among the grandparents loses neither children nor grandchild
   expect faces_of(player.press("f")) == grandchildren
 }
 
-fn status_of(screen: Str) -> Text { screen.cut_last('\n').1 else panic("there's only one row") }
-
-// Types the keys, and expects these faces and marks, at this place in the family.
-fn Player.expect_at(edit self, keys: Str, faces: Str, place: Str) {
-  screen = @press(keys + "0")  // That key only clears any notice.
-  expect faces_of(screen) == faces and status_of(screen).starts_with(" {place}  ")
-}
-
-// Types a key, and expects it to change nothing, and say this.
-fn Player.expect_refusal(edit self, key: Str, words: Str) {
-  before = @press("0")
-  screen = @press(key)
-  expect faces_of(screen) == faces_of(before) and status_of(screen).contains(words)
-  expect @press("0") == before
-}
-
 test "a lone litter has no number, and [ and ] say that there's no other" {
   var player = Player(seed: 7)
   (keys, place) = each(("", "Gen 1"), ("27 ", "Gen 2"))
@@ -646,26 +590,6 @@ test "no word is cut at generation 1000 on the narrowest terminal" {
   expect status_of(earlier).starts_with(" Gen 1000 (1/2)  ")
 }
 
-// A player at this generation, on a litter that has so many older and newer ones beside it.
-fn player_at(generation: Int, older: Int, newer: Int, has_children: Bool) -> Player {
-  var player = Player()
-  edit app = player.state.app
-  for _ in 1..generation {
-    app.toggle_favorite(0)
-    expect app.breed()
-  }
-
-  for _ in 0..older + newer { expect app.go(:back) and app.breed() }
-  for _ in 0..newer { expect app.go(:older) }
-  if has_children {
-    app.toggle_favorite(0)
-    expect app.breed() and app.go(:back)
-    app.toggle_favorite(0)
-  }
-
-  player
-}
-
 fn Player.status_at(edit self, columns: Int) -> Text {
   @session.resize((columns, 2))
   status_of(@press("")).trim_end()
@@ -735,11 +659,6 @@ test "a long message stays whole, with the keys that go somewhere" {
   expect player.status_at(71) == " {message}"
 }
 
-fn stored_faces() -> List<Face?> { gallery_file.load().places[..].map(place => place?.face) }
-
-// These faces in the first places of a gallery, and then its empty places.
-fn places_with(faces: [Face]) -> List<Face?> { List.filled_by(9, place => faces.get(place)) }
-
 test "k and a number keep that face, say where, and star nothing" {
   var player = Player(seed: 7)
   number = each(1..10)
@@ -779,7 +698,7 @@ test "g shows the kept faces and the empty places, and g or b returns to the nin
   size = each((77, 22), (80, 24), (100, 33))
   var player = Player(size, seed: 7)
   _ = player.press("27 k7")
-  kept = [some(player.faces()[6]), some(App.new(7).current().litter.faces[3])]
+  kept = [some(player.faces()[6]), some(first_nine(7)[3])]
   before = player.press("bk4f3")
   screen = player.press("g")
   expect pictures_on(screen) == pictures_in_gallery(kept, if size.1 == 33 { :tall } else { :short })
@@ -860,16 +779,6 @@ test "a drop that can't be stored says why, and the face stays" {
   Fs.free_bytes = 0
   player.expect_refusal("d1", "can't be stored: the disk is full.")
   expect stored_faces() == places_with(player.faces()[..1])
-}
-
-fn takes_after(child: Face, parent: Face) -> Bool {
-  Feature.all.count(feature => child.style(feature) == parent.style(feature)) >= 4
-}
-
-// Expects each of the nine to take after one of these, and each of these to have a child.
-fn Player.expect_children_of(self, parents: [Face]) {
-  expect @faces().all(child => parents.any(parent => takes_after(child, parent)))
-  expect parents.all(parent => @faces().any(child => takes_after(child, parent)))
 }
 
 test "in an empty gallery, each command changes nothing and says so, and nothing is written" {
@@ -991,17 +900,6 @@ test "the narrowest gallery tells how to star a face, and then how to breed it" 
   hints = "space breed  -/+ lively  d drop  g back  ? help"
   expect status_of(player.press("k1g")).trim_end() == " Gallery  Gen 1  1-9 pick  {hints}"
   expect status_of(player.press("1")).trim_end() == " Gallery  Gen 1  +1 kept  {hints}"
-}
-
-const no_drop = "There's no drop to take back."
-
-// Types the keys, and expects these faces to be shown and stored, with these stars. Returns the
-// status line.
-fn Player.expect_gallery(edit self, keys: Str, faces: [Face?], stars: [Int] = []) -> Text {
-  screen = @press(keys)
-  expect pictures_on(screen) == pictures_in_gallery(faces) and starred_numbers(screen) == stars
-  expect stored_faces() == faces + List<Face?>.filled(9 - faces.size, none)
-  status_of(screen)
 }
 
 test "with no drop to take back, u says so, and nothing is written" {
