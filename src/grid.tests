@@ -1,20 +1,18 @@
 import random
 import ./face { Face }
 import ./litter
-import ./screens { cells_of, pictures_of, pictures_on }
+import ./screens { cells_of, pictures_of }
 
-// Paints the generation, and adds a line for the status.
 fn painted(size: (Int, Int), generation: Generation) -> Text {
   var frame = Frame.new(size)
   paint(edit frame, generation, none)
-  "{frame.text()}\nstatus"
+  frame.text()
 }
 
 fn check_grid(size: (Int, Int), generation: Generation) {
-  screen = painted(size, generation)
-  cells = cells_of(screen)
+  cells = cells_of(painted(size, generation))
   expect cells.map(cell => cell.number) == [1, 2, 3, 4, 5, 6, 7, 8, 9]
-  expect pictures_on(screen)
+  expect cells.map(cell => cell.picture)
     == pictures_of(generation.litter.faces, if size.1 >= 32 { :tall } else { :short })
   for slot, cell in cells {
     expect cell.is_starred == generation.is_favorite[slot] and cell.has_bars == cell.is_starred

@@ -8,7 +8,7 @@ import ./app { App }
 import ./face { Face }
 import ./gallery_file
 import ./likeness { takes_after }
-import ./screens { faces_of, pictures_in_gallery, pictures_on, starred_numbers, status_of }
+import ./screens { grid_of, pictures_in_gallery, pictures_on, starred_numbers, status_of }
 import ./view { State, next_frame }
 
 pub data Player { state: State, session: ui.Session }
@@ -24,6 +24,12 @@ pub fn Player.press(edit self, keys: Str) -> Text {
   @session.render((edit provider) => with ui.View = edit provider { view.show(edit state) }).text()
 }
 
+// Types the keys, and returns the screen without any message that they gave.
+pub fn Player.press_and_dismiss(edit self, keys: Str) -> Text {
+  key_with_no_command = "0"
+  @press(keys + key_with_no_command)
+}
+
 // Lets this long pass from the frame after this one, which is when a notice's time starts.
 pub fn Player.wait(edit self, time: Duration) {
   @session.advance(next_frame)
@@ -32,6 +38,9 @@ pub fn Player.wait(edit self, time: Duration) {
 }
 
 pub fn Player.faces(self) -> List<Face> { @state.app.current().litter.faces }
+
+// The face that has this number, from 1, among the current nine.
+pub fn Player.face(self, number: Int) -> Face { @faces()[number - 1] }
 
 // A short hash of the nine faces' features.
 pub fn Player.fingerprint(self) -> Text {
@@ -71,17 +80,17 @@ pub fn places_with(faces: [Face]) -> List<Face?> { List.filled_by(9, place => fa
 pub const no_drop = "There's no drop to take back."
 
 // Types the keys, and expects these faces and marks, at this place in the family.
-pub fn Player.expect_at(edit self, keys: Str, faces: Str, place: Str) {
-  screen = @press(keys + "0")  // That key only clears any notice.
-  expect faces_of(screen) == faces and status_of(screen).starts_with(" {place}  ")
+pub fn Player.expect_at(edit self, keys: Str, grid: Str, place: Str) {
+  screen = @press_and_dismiss(keys)
+  expect grid_of(screen) == grid and status_of(screen).starts_with(" {place}  ")
 }
 
 // Types a key, and expects it to change nothing, and say this.
 pub fn Player.expect_refusal(edit self, key: Str, words: Str) {
-  before = @press("0")
+  before = @press_and_dismiss("")
   screen = @press(key)
-  expect faces_of(screen) == faces_of(before) and status_of(screen).contains(words)
-  expect @press("0") == before
+  expect grid_of(screen) == grid_of(before) and status_of(screen).contains(words)
+  expect @press_and_dismiss("") == before
 }
 
 // Expects each of the nine to take after one of these, and each of these to have a child.

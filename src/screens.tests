@@ -2,8 +2,8 @@
 import ./face { Face }
 import ./portrait { Height }
 
-// The screen without its last line.
-pub fn faces_of(screen: Str) -> Text { screen.cut_last('\n').0 }
+// A screen is the grid of faces, and then the status line.
+pub fn grid_of(screen: Str) -> Text { screen.cut_last('\n').0 }
 
 pub fn status_of(screen: Str) -> Text { screen.cut_last('\n').1 else panic("there's only one row") }
 
@@ -12,10 +12,9 @@ pub fn status_of(screen: Str) -> Text { screen.cut_last('\n').1 else panic("ther
 pub data Cell { number: Int, is_starred: Bool, has_bars: Bool, picture: List<Text> }
 
 // Returns the cells in reading order.
-pub fn cells_of(screen: Str) -> List<Cell> {
-  lines = screen.lines()
+pub fn cells_of(grid: Str) -> List<Cell> {
   var bands = List<List<List<Text>>>()
-  for line in lines[..lines.size - 1] {
+  for line in grid.lines() {
     if line.contains("┼") { continue }
     parts = line.split_text("│").map(part => Text(part))
     if line.bytes.any(byte => byte.is_digit()) { bands.push([]) }
@@ -54,7 +53,9 @@ pub fn cropped(picture: [Text]) -> List<Text> {
   )
 }
 
-pub fn pictures_on(screen: Str) -> List<List<Text>> { cells_of(screen).map(cell => cell.picture) }
+pub fn pictures_on(screen: Str) -> List<List<Text>> {
+  cells_of(grid_of(screen)).map(cell => cell.picture)
+}
 
 pub fn pictures_of(faces: [Face], height: Height = :short) -> List<List<Text>> {
   faces.map(face => cropped(portrait.lines(face, height)))
@@ -68,6 +69,8 @@ pub fn pictures_in_gallery(faces: [Face?], height: Height = :short) -> List<List
   })
 }
 
-pub fn starred_numbers(screen: Str) -> List<Int> {
-  cells_of(screen).filter(cell => cell.is_starred).map(cell => cell.number)
+pub fn starred_numbers(screen: Str) -> List<Int> { starred_in_grid(grid_of(screen)) }
+
+pub fn starred_in_grid(grid: Str) -> List<Int> {
+  cells_of(grid).filter(cell => cell.is_starred).map(cell => cell.number)
 }

@@ -7,7 +7,8 @@ import ./likeness { in_common, surprises }
 import ./player { Player, no_drop, places_with, player_at, saved_lines, stored_faces }
 import ./samples { first_nine, keeper_at, uniform }
 import ./screens {
-  cropped, faces_of, pictures_in_gallery, pictures_of, pictures_on, starred_numbers, status_of,
+  cropped, grid_of, pictures_in_gallery, pictures_of, pictures_on, starred_in_grid, starred_numbers,
+  status_of,
 }
 
 with Fs, Disk, FileInfo, FileControl = FakeDisk.new(), Terminal = FakeTerminal.new()
@@ -29,7 +30,8 @@ test "a number marks a favorite, and unmarks it the second time" {
   var player = Player()
   expect player.press("").count("★") == 0
   expect player.press("195").count("★") == 3
-  expect player.press("50").count("★") == 2
+  expect player.press("5").count("★") == 2
+  expect player.press("0").count("★") == 2  // No face has that number.
   expect player.state.app.current().is_favorite
     == [true, false, false, false, false, false, false, false, true]
 }
@@ -50,7 +52,7 @@ test "a number stars the face under that number, and that's the face that breeds
 
 test "Space or Enter breeds the favorites, and their children start unmarked" {
   var player = Player()
-  parent = player.faces()[6]
+  parent = player.face(7)
   screen = player.press("7" + each(" ", "\r"))
   expect screen.count("★") == 0
   expect pictures_on(screen) == pictures_of(player.faces())
@@ -112,9 +114,9 @@ test "b brings back the very same faces and marks, and f returns" {
   first = player.press("27")
   second = player.press(" 4")
   third = player.press("+ ")
-  expect third.contains("Gen 3") and faces_of(third) != faces_of(second)
-  expect faces_of(player.press("b")) == faces_of(second)
-  expect faces_of(player.press("b")) == faces_of(first)
+  expect third.contains("Gen 3") and grid_of(third) != grid_of(second)
+  expect grid_of(player.press("b")) == grid_of(second)
+  expect grid_of(player.press("b")) == grid_of(first)
   expect player.press("b").contains("This is the first generation")
   expect player.press("ff") == third
   expect player.press("f").contains("This is the newest generation")
@@ -152,7 +154,7 @@ type Step =
   | take_back
 
 // What a player would write down about nine faces. Litters are counted from 1.
-type Seen { faces: Text, litters: Int = 0, last_seen: Int = 0, stars: List<Slot> = [] }
+type Seen { grid: Text, litters: Int = 0, last_seen: Int = 0, stars: List<Slot> = [] }
 
 // A model of the family. A litter's path is its ancestors' numbers and then its own.
 type Family {
@@ -220,7 +222,7 @@ fn Family.take_back(edit self) {
 
 // The faces that are starred for the nine that are here, which are these.
 fn Family.favorites(self, nine: [Face]) -> List<Face> {
-  starred_numbers(@here().faces + "\nstatus").map(number => nine[number - 1])
+  starred_in_grid(@here().grid).map(number => nine[number - 1])
     + @here().stars.filter_map(place => @kept[place])
 }
 
@@ -235,16 +237,16 @@ fn Player.visit_gallery(edit self, keys: Str, family: Family) {
 // Takes the step in both the program and the model.
 fn take_step(edit player: Player, edit family: Family, step: Step) {
   match step {
-    :pick(slot) => family.at(copy family.path).faces = faces_of(player.press("{slot + 1}"))
+    :pick(slot) => family.at(copy family.path).grid = grid_of(player.press("{slot + 1}"))
     :wilder => _ = player.press("+")
     :breed => {
       favorites = family.favorites(player.faces())
-      faces = faces_of(player.press(" "))
+      grid = grid_of(player.press(" "))
       if 1 <= Set.of(favorites.map(face => face.styles)).size <= 9 {
         player.expect_children_of(favorites)
         family.at(copy family.path).litters += 1
         family.enter(family.here().litters)
-        family.seen[family.path] = Seen { faces }
+        family.seen[family.path] = Seen { grid }
       }
     }
     :breed_again => for part in [Step.back, Step.breed] {
@@ -284,7 +286,7 @@ fn take_step(edit player: Player, edit family: Family, step: Step) {
     }
   }
 
-  player.expect_at("", family.here().faces, family.place())
+  player.expect_at("", family.here().grid, family.place())
 }
 
 test "whatever is pressed, each litter can be reached, and looks as it was left" (
@@ -293,7 +295,7 @@ test "whatever is pressed, each litter can be reached, and looks as it was left"
   set_time_limit(120s)
   var player = Player()
   var family = Family {
-    seen: Map.of_pairs([(List<Int>(), Seen { faces: faces_of(player.press("")) })]),
+    seen: Map.of_pairs([(List<Int>(), Seen { grid: grid_of(player.press("")) })]),
   }
 
   // Start with cousins, since few random walks would breed any.
@@ -310,7 +312,7 @@ test "whatever is pressed, each litter can be reached, and looks as it was left"
     }
 
     family.path = path
-    player.expect_at(keys, seen.faces, family.place())
+    player.expect_at(keys, seen.grid, family.place())
     player.visit_gallery("", family)
   }
 }
@@ -369,7 +371,8 @@ test "a key that has no command changes nothing" {
 test "going back and forward leaves the mutation setting alone" {
   var player = Player((88, 24))
   _ = player.press("-1 ++")
-  expect player.press("b0").contains("Gen 1  1-9 pick  space breed  -/+ wild  b back  f forward")
+  expect player.press_and_dismiss("b")
+    .contains("Gen 1  1-9 pick  space breed  -/+ wild  b back  f forward")
   expect player.press("+f").contains("Gen 2  1-9 pick  space breed  -/+ mutation: feral")
 }
 
@@ -378,23 +381,23 @@ test "a litter that's bred after going back has no children, and the same parent
   first = player.press("27")
   second = player.press(" 4 5 bbb ")
   screen = player.press("f")
-  expect screen.contains("This is the newest generation") and faces_of(screen) == faces_of(second)
-  expect faces_of(player.press("b")) == faces_of(first)
+  expect screen.contains("This is the newest generation") and grid_of(screen) == grid_of(second)
+  expect grid_of(player.press("b")) == grid_of(first)
 }
 
 test "a stray Space among the grandparents loses neither children nor grandchildren" {
   var player = Player(seed: 7)
-  children = faces_of(player.press("27 1"))
-  grandchildren = faces_of(player.press(" "))
+  children = grid_of(player.press("27 1"))
+  grandchildren = grid_of(player.press(" "))
   _ = player.press("bb ")
-  expect faces_of(player.press("[")) == children
-  expect faces_of(player.press("f")) == grandchildren
+  expect grid_of(player.press("[")) == children
+  expect grid_of(player.press("f")) == grandchildren
 }
 
 test "a lone litter has no number, and [ and ] say that there's no other" {
   var player = Player(seed: 7)
   (keys, place) = each(("", "Gen 1"), ("27 ", "Gen 2"))
-  faces = faces_of(player.press(keys))
+  faces = grid_of(player.press(keys))
   player.expect_refusal("[", "no older litter")
   player.expect_refusal("]", "no newer litter")
   player.expect_at("", faces, place)
@@ -402,11 +405,11 @@ test "a lone litter has no number, and [ and ] say that there's no other" {
 
 test "a walk around a family with three litters from the first nine" {
   var player = Player(seed: 7)
-  first = faces_of(player.press("27"))
-  a = faces_of(player.press(" 1"))
-  a1 = faces_of(player.press(" "))
-  unmarked_b = faces_of(player.press("bb "))
-  expect unmarked_b.count("★") == 0 and starred_numbers(a + "\nstatus") == [1]
+  first = grid_of(player.press("27"))
+  a = grid_of(player.press(" 1"))
+  a1 = grid_of(player.press(" "))
+  unmarked_b = grid_of(player.press("bb "))
+  expect unmarked_b.count("★") == 0 and starred_in_grid(a) == [1]
   player.expect_at("", unmarked_b, "Gen 2 (2/2)")
   player.expect_at("[", a, "Gen 2 (1/2)")
   player.expect_at("f", a1, "Gen 3")
@@ -418,8 +421,8 @@ test "a walk around a family with three litters from the first nine" {
   player.expect_refusal("f", "newest generation")
 
   // Cousins are out of reach, and each nine remembers its own children.
-  b = faces_of(player.press("5"))
-  b1 = faces_of(player.press(" "))
+  b = grid_of(player.press("5"))
+  b1 = grid_of(player.press(" "))
   player.expect_refusal("[", "no older litter")
   player.expect_at("", b1, "Gen 3")
   player.expect_at("b[f", a1, "Gen 3")
@@ -430,7 +433,7 @@ test "a walk around a family with three litters from the first nine" {
   expect starred_numbers(player.press("")) == [2, 7] and player.press("27").count("★") == 0
   player.expect_refusal(" ", "Pick a favorite first")
   player.expect_at("f", a, "Gen 2 (1/2)")
-  c = faces_of(player.press("b9 "))
+  c = grid_of(player.press("b9 "))
   player.expect_at("", c, "Gen 2 (3/3)")
   player.expect_at("[", b, "Gen 2 (2/3)")
 
@@ -450,7 +453,7 @@ test "the keys work on a terminal that's too small, and the faces return when it
   expect saved_lines("face-1.txt") == saved_lines("face-2.txt")
 
   cramped.session.resize((80, 24))
-  expect cramped.press("0") == roomy.press("0")
+  expect cramped.press_and_dismiss("") == roomy.press_and_dismiss("")
 }
 
 test "one face blinks now and then, and opens its eyes again" {
@@ -495,7 +498,7 @@ test "s and a number save that face as it is on the screen" {
   expect screen.contains("Saved face {number} as face-1.txt") and not screen.contains("★")
 
   saved = saved_lines("face-1.txt")
-  face = player.faces()[number - 1]
+  face = player.face(number)
   drawn = portrait.lines(face, if lines == 7 { :short } else { :tall })
   expect saved == drawn.filter(line => not line.is_blank()).map(line => Text(line.trim_end()))
   expect cropped(saved) == pictures_on(staring)[number - 1]
@@ -540,7 +543,7 @@ test "a save that fails says so, and the faces stay" {
   before = player.press("")
   Fs.free_bytes = 0
   screen = player.press("s1")
-  expect screen.contains("Not saved") and faces_of(screen) == faces_of(before)
+  expect screen.contains("Not saved") and grid_of(screen) == grid_of(before)
   expect not io.exists("face-1.txt")
 }
 
@@ -572,7 +575,7 @@ test "any key closes the help, and does nothing else" {
 
 test "the status line tells of f when there are children to go to" {
   var player = Player()
-  expect status_of(player.press("27 b0")).words().has("f")
+  expect status_of(player.press_and_dismiss("27 b")).words().has("f")
 }
 
 test "no word is cut at generation 1000 on the narrowest terminal" {
@@ -665,9 +668,9 @@ test "k and a number keep that face, say where, and star nothing" {
   before = player.press("27 ")
   expect player.press("k").contains("Keep which face?")
   expect player.press("{number}").contains("Kept face {number} in place 1.")
-  expect player.press("0") == before
+  expect player.press_and_dismiss("") == before
   player.expect_refusal("k{number}", "already kept, in place 1.")
-  expect stored_faces() == places_with([player.faces()[number - 1]])
+  expect stored_faces() == places_with([player.face(number)])
 }
 
 test "a tenth face is refused" {
@@ -691,14 +694,14 @@ test "a keep that can't be stored says why" {
   _ = player.press("k1")
   Fs.free_bytes = 0
   player.expect_refusal("k2", "can't be stored: the disk is full.")
-  expect stored_faces() == places_with([player.faces()[0]])
+  expect stored_faces() == places_with([player.face(1)])
 }
 
 test "g shows the kept faces and the empty places, and g or b returns to the nine that were left" {
   size = each((77, 22), (80, 24), (100, 33))
   var player = Player(size, seed: 7)
   _ = player.press("27 k7")
-  kept = [some(player.faces()[6]), some(first_nine(7)[3])]
+  kept = [some(player.face(7)), some(first_nine(7)[3])]
   before = player.press("bk4f3")
   screen = player.press("g")
   expect pictures_on(screen) == pictures_in_gallery(kept, if size.1 == 33 { :tall } else { :short })
@@ -710,7 +713,7 @@ test "g shows what another run has kept since" {
   var player = Player(seed: 7), other = Player(seed: 8)
   _ = player.press("gg")
   _ = other.press("k5")
-  expect pictures_on(player.press("g")) == pictures_in_gallery([other.faces()[4]])
+  expect pictures_on(player.press("g")) == pictures_in_gallery([other.face(5)])
 }
 
 test "s in the gallery saves a kept face just as it would have been saved from its litter" {
@@ -721,7 +724,7 @@ test "s in the gallery saves a kept face just as it would have been saved from i
 
 test "k, f, [ and ] do nothing in the gallery, and the status line doesn't tell of them" {
   var player = player_at(2, 1, 1, has_children: true)
-  nine = player.press("k10")
+  nine = player.press_and_dismiss("k1")
   gallery = player.press("g")
   key = each("k", "f", "\x1b[C", "[", "]")
   expect player.press(key) == gallery and not status_of(gallery).words().has(key)
@@ -756,7 +759,7 @@ test "d and a number empty that place, the others stay, and the next keep fills 
 
 test "d does nothing outside the gallery, and any key but a number cancels it inside" {
   var player = Player()
-  nine = player.press("k10")
+  nine = player.press_and_dismiss("k1")
   expect player.press("d") == nine and starred_numbers(player.press("1")) == [1]
   gallery = player.press("g")
   expect player.press("d" + each("\x1b", " ", "0", "q", "g", "d", "\x07", "\x1b1")) == gallery
@@ -796,7 +799,7 @@ test "in an empty gallery, each command changes nothing and says so, and nothing
 test "a walk that keeps faces from two litters, breeds with one of them, and drops it" {
   var player = Player(seed: 7)
   first = copy player.faces()
-  unmarked_a = faces_of(player.press("27 "))
+  unmarked_a = grid_of(player.press("27 "))
   a = copy player.faces()
   expect player.fingerprint() == "2f13b7bb"
   expect player.press("k7").contains("Kept face 7 in place 1.")
@@ -807,7 +810,7 @@ test "a walk that keeps faces from two litters, breeds with one of them, and dro
   expect pictures_on(gallery) == pictures_in_gallery([a[6], first[3]]) and not gallery.contains("★")
 
   // The stars in the gallery belong to the nine that it was opened from.
-  marked_a = faces_of(player.press("gf3"))
+  marked_a = grid_of(player.press("gf3"))
   expect starred_numbers(player.press("g2")) == [2]
   player.expect_at("g", marked_a, "Gen 2  +1 kept")
   expect starred_numbers(player.press("")) == [3]
@@ -817,7 +820,7 @@ test "a walk that keeps faces from two litters, breeds with one of them, and dro
     and not children.contains("kept")
   player.expect_children_of([a[2], first[3]])
   player.expect_at("b", marked_a, "Gen 2  +1 kept")
-  second_try = faces_of(player.press(" "))
+  second_try = grid_of(player.press(" "))
   player.expect_at("", second_try, "Gen 3 (2/2)")
   player.expect_children_of([a[2], first[3]])
 
@@ -871,7 +874,7 @@ test "Space breeds nothing if another run has dropped a starred face, and no sta
 
 test "starred faces still breed once the stored gallery is damaged" {
   var player = Player()
-  parent = player.faces()[4]
+  parent = player.face(5)
   _ = player.press("k5g1g")
   io.save("kept-faces.dat", "hello")
   expect status_of(player.press(" ")).starts_with(" Gen 2  ")
@@ -912,7 +915,7 @@ test "with no drop to take back, u says so, and nothing is written" {
 
 test "a walk that takes back three drops, at once and later" {
   var player = Player(seed: 7), direct = Player(seed: 7)
-  [one, two, three, ..] = copy player.faces() else panic("there are nine")
+  (one, two, three) = (player.face(1), player.face(2), player.face(3))
   first = player.press("")
   expect player.expect_gallery("k1k2k3g23", [one, two, three], [2, 3]).contains("+2 kept")
   expect player.expect_gallery("d2", [one, none, three], [3])
@@ -947,7 +950,7 @@ test "a full gallery's drop and return are told whole on the smallest terminal" 
 
 test "u only cancels a prompt or closes the help, and does nothing with Alt or Ctrl" {
   var player = Player()
-  before = player.press("k1gd10")
+  before = player.press_and_dismiss("k1gd1")
   expect player.press(each("su", "du", "?u", "gkug", "\x1bu", "\x15", "U")) == before
   expect stored_faces() == places_with([]) and player.press("u").contains("back to place 1.")
 }
@@ -961,7 +964,7 @@ test "a face that's brought back has lost its stars in every nine, and breeds li
 
 test "u leaves alone a face that has taken the place, whichever run kept it" {
   var player = Player((77, 24), seed: 7), other = Player(seed: 7)
-  [one, two, three, ..] = copy player.faces() else panic("there are nine")
+  (one, two, three) = (player.face(1), player.face(2), player.face(3))
   _ = player.press("k1k2g2d1")
   _ = if each(true, false) { player.press("gk3g") } else { other.press("k3") }
   expect player.expect_gallery("u", [three, two, one], [2])
@@ -1043,11 +1046,11 @@ test "a drop that's in doubt can be taken back" {
 
 test "u undoes nothing that another run has kept or dropped, and each run has its own drop" {
   var player = Player(seed: 7), other = Player(seed: 8)
-  [one, two, three, four, ..] = copy player.faces() else panic("there are nine")
+  (one, two, three, four) = (player.face(1), player.face(2), player.face(3), player.face(4))
   _ = player.press("k1k2k3k4g12d4")
   expect other.press("gu").contains(no_drop)
   _ = other.press("d3gk1gd2")
-  newcomer = other.faces()[0]
+  newcomer = other.face(1)
 
   // The star on the face that the other run dropped goes with it, as it would after a keep.
   _ = player.expect_gallery("u", [one, none, newcomer, four], [1])
@@ -1060,12 +1063,12 @@ test "another run's star or late d doesn't reach a face that was dropped and bro
   _ = player.press("k1")
   _ = other.press("g1")
   _ = player.press("gd1u")
-  _ = other.expect_gallery(each("gg", "d1", " "), [player.faces()[0]])
+  _ = other.expect_gallery(each("gg", "d1", " "), [player.face(1)])
 }
 
 test "a face whose place was taken returns to the lowest empty one, and u says so" {
   var player = Player(each((80, 24), (77, 22)), seed: 7), next_run = Player(seed: 7)
-  [one, two, three, _, five, ..] = copy player.faces() else panic("there are nine")
+  (one, two, three, five) = (player.face(1), player.face(2), player.face(3), player.face(5))
   expect player.expect_gallery("k1k2k3gd2gk5g2u", [one, five, three, two], [2])
     .contains("+1 kept  Brought the face back to place 4, not its old one.")
   player.expect_refusal("u", no_drop)
@@ -1074,7 +1077,7 @@ test "a face whose place was taken returns to the lowest empty one, and u says s
 
 test "a face returns to its own place, though a lower one is empty" {
   var player = Player(seed: 7)
-  [_, two, three, ..] = copy player.faces() else panic("there are nine")
+  (two, three) = (player.face(2), player.face(3))
   expect player.expect_gallery("k1k2k3gd1d3u", [none, two, three]).contains("back to place 3.")
 }
 
@@ -1083,7 +1086,7 @@ test "u is refused by a full gallery, and works once another run has made room" 
   var kept = places_with(player.faces())
   four = copy kept[3]
   _ = player.press("k1k2k3k4k5k6k7k8k9gd4g27 k1g1")
-  kept[3] = player.faces()[0]
+  kept[3] = player.face(1)
   expect player.expect_gallery("u", kept, [1])
     .contains("+1 kept  No room: the gallery is full. A new drop would forget the face.")
 
@@ -1101,12 +1104,12 @@ fn player_and_newcomer() -> (Player, Face) {
   var player = Player(seed: 7), other = Player(seed: 8)
   _ = player.press("k1k2g")
   _ = other.press("gd1gk1")
-  (player, other.faces()[0])
+  (player, other.face(1))
 }
 
 test "a second d leaves another run's new face alone, until the gallery is opened again" {
   var (player, newcomer) = player_and_newcomer()
-  two = player.faces()[1]
+  two = player.face(2)
   is_one_burst = each(true, false)
   if not is_one_burst {
     _ = player.press("d1")
@@ -1122,7 +1125,7 @@ test "a second d leaves another run's new face alone, until the gallery is opene
 
 test "a new face that a drop brings to light isn't dropped, but one that u brings back is" {
   var (player, newcomer) = player_and_newcomer()
-  two = player.faces()[1]
+  two = player.face(2)
   expect player.expect_gallery("d2d1", [newcomer]).contains(open_again)
   _ = player.expect_gallery("u", [newcomer, two])
   player.expect_refusal("d1", open_again)
@@ -1131,7 +1134,7 @@ test "a new face that a drop brings to light isn't dropped, but one that u bring
 
 test "a face that's too new to drop can be starred, saved and bred" {
   var (player, newcomer) = player_and_newcomer()
-  _ = player.expect_gallery("d11s1", [newcomer, player.faces()[1]], [1])
+  _ = player.expect_gallery("d11s1", [newcomer, player.face(2)], [1])
   expect [cropped(saved_lines("face-1.txt"))] == pictures_of([newcomer])
   expect status_of(player.press(" ")).starts_with(" Gen 2  ")
   player.expect_children_of([newcomer])
@@ -1150,7 +1153,7 @@ test "d drops nothing on a terminal that's too small for the faces, and says so"
 
 test "a terminal that shrinks after the d stops the drop, and u still has the one before" {
   var player = Player(seed: 7)
-  [one, two, ..] = copy player.faces() else panic("there are nine")
+  (one, two) = (player.face(1), player.face(2))
   _ = player.press("k1k2gd1d")
   player.session.resize((60, 20))
   expect status_of(player.press("2")).contains(too_small)
@@ -1164,7 +1167,7 @@ test "a terminal that has shrunk stops a drop, even before the screen is drawn a
   var player = Player()
   _ = player.press("k1gd")
   (Terminal.columns, Terminal.rows) = each((76, 22), (77, 21))
-  expect player.expect_gallery("1", [player.faces()[0]]).contains(too_small)
+  expect player.expect_gallery("1", [player.face(1)]).contains(too_small)
 }
 
 // With few places and faces, two runs often meet at the same one.
