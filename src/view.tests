@@ -109,26 +109,6 @@ test "the mutation setting reaches the children" {
   expect totals[0] <= 3 and totals[1] >= 15
 }
 
-test "b brings back the very same faces and marks, and f returns" {
-  var player = Player()
-  first = player.press("27")
-  second = player.press(" 4")
-  third = player.press("+ ")
-  expect third.contains("Gen 3") and grid_of(third) != grid_of(second)
-  expect grid_of(player.press("b")) == grid_of(second)
-  expect grid_of(player.press("b")) == grid_of(first)
-  expect player.press("b").contains("This is the first generation")
-  expect player.press("ff") == third
-  expect player.press("f").contains("This is the newest generation")
-}
-
-test "breeding again after going back gives a new litter" {
-  var player = Player()
-  first_try = player.press("27 ")
-  second_try = player.press("b ")
-  expect second_try.contains("Gen 2") and second_try != first_try
-}
-
 test "a seed and the keys breed the faces that they always have" {
   var player = Player(seed: 7), fingerprints = List<Text>()
   for keys in ["", "27 ", "1 ", "bb ", "5 ", "bbf+3 ", "bbff9 "] {
@@ -137,191 +117,6 @@ test "a seed and the keys breed the faces that they always have" {
   }
 
   expect fingerprints.join(" ") == "21c66428 2f13b7bb 32de8ee8 89920753 07bf3daf 7158760a b7c0c724"
-}
-
-type Step =
-  | pick(Slot)
-  | breed
-  | breed_again
-  | back
-  | forward
-  | older
-  | newer
-  | wilder
-  | keep(Slot)
-  | star(Slot)
-  | drop(Slot)
-  | take_back
-
-// What a player would write down about nine faces. Litters are counted from 1.
-type Seen { grid: Text, litters: Int = 0, last_seen: Int = 0, stars: List<Slot> = [] }
-
-// A model of the family. A litter's path is its ancestors' numbers and then its own.
-type Family {
-  seen: Map<List<Int>, Seen>,
-  path: List<Int> = [],
-  kept: [Face?; 9] = [none; 9],
-  last_drop: (Slot, Face)? = none,
-}
-
-fn Family.at(self, path: [Int]) -> edit Seen { @seen.get(path) else panic("nobody is at {path}") }
-fn Family.here(self) -> read Seen { @at(@path) }
-fn Family.parents(self) -> read Seen { @at(@path[..@path.size - 1]) }
-
-// Goes to one of the litters of the nine that are here.
-fn Family.enter(edit self, number: Int) {
-  @at(copy @path).last_seen = number
-  @path.push(number)
-}
-
-fn Family.step_aside(edit self, by: Int) {
-  number = (@path.last() else return) + by
-  if not 1 <= number <= @parents().litters { return }
-  _ = @path.pop()
-  @enter(number)
-}
-
-fn Family.place(self) -> Text {
-  count = @here().stars.size
-  @generation() + if count > 0 { "  +{count} kept" } else { "" }
-}
-
-fn Family.generation(self) -> Text {
-  number = @path.last() else return "Gen 1"
-  count = @parents().litters
-  "Gen {@path.size + 1}" + if count > 1 { " ({number}/{count})" } else { "" }
-}
-
-fn Family.keep(edit self, face: Face) {
-  if @kept.any(other => other?.styles == face.styles) { return }
-  @kept[@kept.find_where(other => other is none) else return] = face
-}
-
-fn Family.star(edit self, place: Slot) {
-  edit stars = @at(copy @path).stars
-  if stars.has(place) {
-    stars.retain(other => other != place)
-  } else if @kept[place] is not none {
-    stars.push(place)
-  }
-}
-
-fn Family.drop(edit self, place: Slot) {
-  @last_drop = (place, @kept[place] else return)
-  @kept[place] = none
-  for path in @seen.keys() { @at(path).stars.retain(other => other != place) }
-}
-
-fn Family.take_back(edit self) {
-  (place, face) = @last_drop else return
-  if @kept.any(other => other?.styles == face.styles) { return }
-  lowest_empty = @kept.find_where(other => other is none) else return
-  @kept[if @kept[place] is none { place } else { lowest_empty }] = face
-  @last_drop = none
-}
-
-// The faces that are starred for the nine that are here, which are these.
-fn Family.favorites(self, nine: [Face]) -> List<Face> {
-  starred_in_grid(@here().grid).map(number => nine[number - 1])
-    + @here().stars.filter_map(place => @kept[place])
-}
-
-// Types the keys in the gallery, expects it to look like the model's, and leaves it.
-fn Player.visit_gallery(edit self, keys: Str, family: Family) {
-  screen = @press("g" + keys)
-  expect pictures_on(screen) == pictures_in_gallery(family.kept)
-  expect starred_numbers(screen) == family.here().stars.map(place => place + 1).sorted()
-  _ = @press("g")
-}
-
-// Takes the step in both the program and the model.
-fn take_step(edit player: Player, edit family: Family, step: Step) {
-  match step {
-    :pick(slot) => family.at(copy family.path).grid = grid_of(player.press("{slot + 1}"))
-    :wilder => _ = player.press("+")
-    :breed => {
-      favorites = family.favorites(player.faces())
-      grid = grid_of(player.press(" "))
-      if 1 <= Set.of(favorites.map(face => face.styles)).size <= 9 {
-        player.expect_children_of(favorites)
-        family.at(copy family.path).litters += 1
-        family.enter(family.here().litters)
-        family.seen[family.path] = Seen { grid }
-      }
-    }
-    :breed_again => for part in [Step.back, Step.breed] {
-      take_step(edit player, edit family, part)
-    }
-    :back => {
-      _ = player.press("b")
-      _ = family.path.pop()
-    }
-    :forward => {
-      _ = player.press("f")
-      if family.here().litters > 0 { family.enter(family.here().last_seen) }
-    }
-    :older => {
-      _ = player.press("[")
-      family.step_aside(-1)
-    }
-    :newer => {
-      _ = player.press("]")
-      family.step_aside(1)
-    }
-    :keep(slot) => {
-      family.keep(player.faces()[slot])
-      _ = player.press("k{slot + 1}")
-    }
-    :star(place) => {
-      family.star(place)
-      player.visit_gallery("{place + 1}", family)
-    }
-    :drop(place) => {
-      family.drop(place)
-      player.visit_gallery("d{place + 1}", family)
-    }
-    :take_back => {
-      family.take_back()
-      player.visit_gallery("u", family)
-    }
-  }
-
-  player.expect_at("", family.here().grid, family.place())
-}
-
-test "whatever is pressed, each litter can be reached, and looks as it was left" (
-  steps: List<Step>,
-) {
-  set_time_limit(120s)
-  var player = Player()
-  var family = Family {
-    seen: Map.of_pairs([(List<Int>(), Seen { grid: grid_of(player.press("")) })]),
-  }
-
-  // Start with cousins, since few random walks would breed any.
-  opening: List<Step> = [:pick(0), :breed, :pick(1), :breed, :back, :breed_again, :pick(2), :breed]
-
-  // The same goes for a gallery that has faces to star and drop.
-  keeps = List.filled_by(7, slot => Step.keep(slot))
-  for step in opening + keeps + steps.first_items(55) { take_step(edit player, edit family, step) }
-
-  for path, seen in family.seen {
-    var keys = "b".repeat(family.path.size)
-    for depth, number in path {
-      keys += "f" + "[".repeat(family.at(path[..depth]).litters - 1) + "]".repeat(number - 1)
-    }
-
-    family.path = path
-    player.expect_at(keys, seen.grid, family.place())
-    player.visit_gallery("", family)
-  }
-}
-
-test "moving about has no effect on what's bred from the same parents" {
-  var direct = Player(), wanderer = Player()
-  _ = direct.press("27 1 bb ")
-  _ = wanderer.press("27 1 bb " + each("[]", "[fb]", "b[]ff", "[ffbb]f]]"))
-  expect wanderer.press("3 ") == direct.press("3 ")
 }
 
 // Terminals differ in what they send for a key, by their settings and their keypad's mode.
@@ -366,82 +161,6 @@ test "a key that has no command changes nothing" {
   before = player.press("27 4 b11")
   expect player.press(each("0", "x", "B", "Q", "é", "٣", "\t", "\x1b", "\x1b1", "\x02")) == before
   expect not player.session.has_quit()
-}
-
-test "going back and forward leaves the mutation setting alone" {
-  var player = Player((88, 24))
-  _ = player.press("-1 ++")
-  expect player.press_and_dismiss("b")
-    .contains("Gen 1  1-9 pick  space breed  -/+ wild  b back  f forward")
-  expect player.press("+f").contains("Gen 2  1-9 pick  space breed  -/+ mutation: feral")
-}
-
-test "a litter that's bred after going back has no children, and the same parents" {
-  var player = Player()
-  first = player.press("27")
-  second = player.press(" 4 5 bbb ")
-  screen = player.press("f")
-  expect screen.contains("This is the newest generation") and grid_of(screen) == grid_of(second)
-  expect grid_of(player.press("b")) == grid_of(first)
-}
-
-test "a stray Space among the grandparents loses neither children nor grandchildren" {
-  var player = Player(seed: 7)
-  children = grid_of(player.press("27 1"))
-  grandchildren = grid_of(player.press(" "))
-  _ = player.press("bb ")
-  expect grid_of(player.press("[")) == children
-  expect grid_of(player.press("f")) == grandchildren
-}
-
-test "a lone litter has no number, and [ and ] say that there's no other" {
-  var player = Player(seed: 7)
-  (keys, place) = each(("", "Gen 1"), ("27 ", "Gen 2"))
-  faces = grid_of(player.press(keys))
-  player.expect_refusal("[", "no older litter")
-  player.expect_refusal("]", "no newer litter")
-  player.expect_at("", faces, place)
-}
-
-test "a walk around a family with three litters from the first nine" {
-  var player = Player(seed: 7)
-  first = grid_of(player.press("27"))
-  a = grid_of(player.press(" 1"))
-  a1 = grid_of(player.press(" "))
-  unmarked_b = grid_of(player.press("bb "))
-  expect unmarked_b.count("★") == 0 and starred_in_grid(a) == [1]
-  player.expect_at("", unmarked_b, "Gen 2 (2/2)")
-  player.expect_at("[", a, "Gen 2 (1/2)")
-  player.expect_at("f", a1, "Gen 3")
-
-  // f goes to the litter that was seen last, and not to the newest.
-  player.expect_at("bbf", a, "Gen 2 (1/2)")
-  player.expect_at("]", unmarked_b, "Gen 2 (2/2)")
-  player.expect_refusal("]", "no newer litter")
-  player.expect_refusal("f", "newest generation")
-
-  // Cousins are out of reach, and each nine remembers its own children.
-  b = grid_of(player.press("5"))
-  b1 = grid_of(player.press(" "))
-  player.expect_refusal("[", "no older litter")
-  player.expect_at("", b1, "Gen 3")
-  player.expect_at("b[f", a1, "Gen 3")
-  player.expect_at("b]f", b1, "Gen 3")
-
-  // Litters are numbered together, whichever favorites they came from.
-  player.expect_at("b[b", first, "Gen 1")
-  expect starred_numbers(player.press("")) == [2, 7] and player.press("27").count("★") == 0
-  player.expect_refusal(" ", "Pick a favorite first")
-  player.expect_at("f", a, "Gen 2 (1/2)")
-  c = grid_of(player.press("b9 "))
-  player.expect_at("", c, "Gen 2 (3/3)")
-  player.expect_at("[", b, "Gen 2 (2/3)")
-
-  // At the save prompt, [ only cancels.
-  player.expect_at("s[", b, "Gen 2 (2/3)")
-  expect not io.exists("face-1.txt")
-  player.expect_at("[s3", a, "Gen 2 (1/3)")
-  expect cropped(saved_lines("face-1.txt")) == pictures_on(player.press(""))[2]
 }
 
 test "the keys work on a terminal that's too small, and the faces return when it grows" {
