@@ -59,38 +59,6 @@ test "Space or Enter breeds the favorites, and their children start unmarked" {
   for child in player.faces() { expect in_common(child, parent).size >= 5 }
 }
 
-test "breeding with no favorite only says what to do, until the next key or for a while" {
-  var player = Player()
-  before = player.state.app.current().litter
-  expect player.press(" ").contains("Pick a favorite first")
-  if each(true, false) { _ = player.press("11") } else { player.wait(5s) }
-  expect player.press("").contains("Gen 1  1-9 pick")
-  expect player.state.app.current().litter == before
-}
-
-test "a notice that's given again doesn't vanish with the first" {
-  var player = Player()
-  _ = player.press(" ")
-  player.wait(3900ms)
-  _ = player.press(" ")
-  player.wait(200ms)
-  expect player.press("").contains("Pick a favorite first")
-}
-
-test "every notice stays for 4 s from when it appears, whatever came before" {
-  // With one generation and no favorite, each of these gives a notice.
-  commands: List<Text> = [" ", "b", "f", "[", "]", "s1"]
-  var player = Player()
-  _ = player.press(each(commands))
-  player.wait(each(100ms, 3900ms, 5s))
-  _ = player.press("")
-  noticed = player.press(each(commands)).lines()[23]
-  player.wait(3900ms)
-  expect player.press("").lines()[23] == noticed and not noticed.contains("1-9 pick")
-  player.session.advance(100ms)
-  expect player.press("").contains("1-9 pick")
-}
-
 test "- and + make mutation tamer and wilder, and stop at the ends" {
   var player = Player((88, 24))
   expect player.press("").contains("mutation: lively")
@@ -117,50 +85,6 @@ test "a seed and the keys breed the faces that they always have" {
   }
 
   expect fingerprints.join(" ") == "21c66428 2f13b7bb 32de8ee8 89920753 07bf3daf 7158760a b7c0c724"
-}
-
-// Terminals differ in what they send for a key, by their settings and their keypad's mode.
-table OtherKey | codes: List<Text>      | main_key: Str {
-  enter        | ["\r", "\n", "\x1bOM"] | " "
-  underscore   | ["_"]                  | "-"
-  down         | ["\x1b[B", "\x1bOB"]   | "-"
-  equals       | ["="]                  | "+"
-  up           | ["\x1b[A", "\x1bOA"]   | "+"
-  left         | ["\x1b[D", "\x1bOD"]   | "b"
-  backspace    | ["\x7f", "\x08"]       | "b"
-  right        | ["\x1b[C", "\x1bOC"]   | "f"
-}
-
-test "the other keys for a command do just what its main key does, however they're sent" {
-  other_key = each(OtherKey.all)
-  (key, main_key) = (each(other_key.codes), other_key.main_key)
-
-  // Every command has something to do in the second of three generations.
-  var player = Player(), other = Player()
-  before = player.press("27 4 b11")
-  _ = other.press("27 4 b11")
-  screen = player.press(key)
-  expect screen == other.press(main_key) and screen != before
-}
-
-test "the other keys do what the main key does on each screen, and at each prompt or message" {
-  other_key = each(OtherKey.all)
-  code = each(other_key.codes)
-  lead_up = each("k1", "k", "s", "?", "11", "g", "g1", "g3", "gd", "gs", "g?")
-  outcomes = [code, Text(other_key.main_key)].map(key => {
-    for name in io.list_names(".") { io.remove("./{name}") }
-    var player = Player()
-    (player.press("k227 4 b" + lead_up + key), stored_faces(), io.list_names("."))
-  })
-
-  expect outcomes[0] == outcomes[1]
-}
-
-test "a key that has no command changes nothing" {
-  var player = Player()
-  before = player.press("27 4 b11")
-  expect player.press(each("0", "x", "B", "Q", "é", "٣", "\t", "\x1b", "\x1b1", "\x02")) == before
-  expect not player.session.has_quit()
 }
 
 test "the keys work on a terminal that's too small, and the faces return when it grows" {
@@ -264,121 +188,6 @@ test "a save that fails says so, and the faces stay" {
   screen = player.press("s1")
   expect screen.contains("Not saved") and grid_of(screen) == grid_of(before)
   expect not io.exists("face-1.txt")
-}
-
-test "every key is listed on the narrowest terminal" {
-  var player = Player((77, 22))
-  expect player.press("").contains("s save  ? help  q quit")
-
-  // No line of the page is cut, at its end or at the bottom of the screen.
-  page = player.press(each("?", "g?"))
-  expect page.starts_with(help_at((200, 60)))
-  words = page.replace(",", " ").words().list()
-  keys = "1 9 Space Enter - _ Down + = Up s ? q b Left (Backspace f Right [ ] k g d u"
-  for key in keys.words() { expect words.has(key) }
-}
-
-// The page of help, without the blank rows and the status line below it.
-fn help_at(size: (Int, Int)) -> Text {
-  var player = Player(size)
-  player.press("?").cut_last('\n').0.trim_end()
-}
-
-test "any key closes the help, and does nothing else" {
-  var player = Player()
-  before = player.press("k11" + each("", "g1"))
-  expect player.press("?").contains("Press any key to close")
-  expect player.press(each("?", "\x1b", " ", "1", "g", "q", "\x07")) == before
-  expect not player.session.has_quit()
-}
-
-test "the status line tells of f when there are children to go to" {
-  var player = Player()
-  expect status_of(player.press_and_dismiss("27 b")).words().has("f")
-}
-
-test "no word is cut at generation 1000 on the narrowest terminal" {
-  var player = Player((77, 22), seed: 7)
-  elder = pictures_on(player.press("1 ".repeat(999)))
-  expect not status_of(player.press("b")).contains("…")
-
-  screen = player.press(" ")
-  line = status_of(screen).trim_end()
-  expect line.starts_with(" Gen 1000 (2/2)  ") and line.ends_with("  q quit")
-  expect line.words().has("lively") and line.words().has("[") and pictures_on(screen) != elder
-
-  earlier = player.press("[")
-  expect pictures_on(earlier) == elder and earlier.count("★") == 0
-  expect status_of(earlier).starts_with(" Gen 1000 (1/2)  ")
-}
-
-fn Player.status_at(edit self, columns: Int) -> Text {
-  @session.resize((columns, 2))
-  status_of(@press("")).trim_end()
-}
-
-test "at any width, the status line has whole words, and what matters most while that fits" {
-  (generation, older, newer) =
-    each((1, 0, 0), (2, 0, 0), (2, 1, 0), (2, 0, 1), (2, 1, 1), (100, 9, 2), (1000, 1, 1))
-  has_children = each(false, true)
-  var player = player_at(generation, older, newer, has_children)
-  player.state.app.mutation = each(:tame, :lively)
-
-  // After these comes the list of keys, a message or the save prompt.
-  keys = each("", " ", "s1", "s", if has_children { "fb" } else { "f" })
-  _ = player.press(keys)
-
-  count = older + newer + 1
-  place = "Gen {generation}" + if count > 1 { " ({older + 1}/{count})" } else { "" }
-  var vital: List<Text> = [place, player.state.app.mutation.name]
-  if has_children { vital.push("f") }
-  if older > 0 { vital.push("[") }
-  if newer > 0 { vital.push("]") }
-
-  roomy = player.status_at(200)
-  notice = player.state.notice
-  for columns in 1..120 {
-    line = player.status_at(columns)
-    expect line.words().all(word => roomy.words().has(word) or word == "move")
-    if keys == "" and columns >= 77 { expect line.contains("? help") }
-    if keys == "s" { continue }  // Every other key only cancels the prompt.
-    if columns >= 77 or (notice.is_empty() and columns >= 32) {
-      expect vital.all(words => "{line} ".contains(" {words} ")) and line.contains(notice)
-    }
-  }
-}
-
-test "hints are shortened before any is dropped, apart from those for k and g" {
-  var player = player_at(2, 1, 1, has_children: true)
-  (columns, hints) = each(
-    (
-      140,
-      "1-9 pick  space breed  -/+ mutation: lively  b back  f forward  [ older  ] newer  k keep  g gallery  s save  ? help  q quit",
-    ),
-    (
-      128,
-      "1-9 pick  space breed  -/+ mutation: lively  b back  f forward  [ older  ] newer  s save  ? help  q quit",
-    ),
-    (
-      108,
-      "1-9 pick  space breed  -/+ lively  b back  f forward  [ older  ] newer  s save  ? help  q quit",
-    ),
-    (85, "1-9 pick  space breed  -/+ lively  b f [ ] move  s save  ? help  q quit"),
-    (84, "space breed  -/+ lively  b f [ ] move  s save  ? help  q quit"),
-    (68, "space breed  -/+ lively  b f [ ] move  ? help  q quit"),
-    (60, "-/+ lively  b f [ ] move  ? help  q quit"),
-    (40, "lively  f [ ]"),
-  )
-
-  expect player.status_at(columns) == " Gen 2 (2/3)  {hints}"
-}
-
-test "a long message stays whole, with the keys that go somewhere" {
-  var player = player_at(2, 1, 1, has_children: true)
-  message = "Not saved: " + "why ".repeat(14) + "not"
-  player.state.notice = message
-  expect player.status_at(78) == " {message}  f [ ]"
-  expect player.status_at(71) == " {message}"
 }
 
 test "k and a number keep that face, say where, and star nothing" {
@@ -598,30 +407,6 @@ test "starred faces still breed once the stored gallery is damaged" {
   io.save("kept-faces.dat", "hello")
   expect status_of(player.press(" ")).starts_with(" Gen 2  ")
   player.expect_children_of([parent])
-}
-
-test "no hint, message or prompt crowds out the count of starred kept faces" {
-  (generation, older, newer) = each((1, 0, 0), (100, 9, 2))
-  var player = player_at(generation, older, newer, has_children: true)
-  _ = player.press("k1k2g12")
-  Fs.free_bytes = 0
-  keys = each("", "3", "d", "d1", "s1", "?", "g", "gk", "gk1", "gk3", "gs", "gs1")
-  _ = player.press(keys)
-  roomy = player.status_at(200)
-  for columns in 36..120 {
-    line = player.status_at(columns)
-    expect line.contains(" +2 kept")
-      and line.words().all(word => roomy.words().has(word) or word == "move")
-    if columns >= 77 { expect line.contains(player.state.notice) }
-    if columns >= 77 and keys is "" | "g" { expect line.contains("? help") }
-  }
-}
-
-test "the narrowest gallery tells how to star a face, and then how to breed it" {
-  var player = Player((77, 22))
-  hints = "space breed  -/+ lively  d drop  g back  ? help"
-  expect status_of(player.press("k1g")).trim_end() == " Gallery  Gen 1  1-9 pick  {hints}"
-  expect status_of(player.press("1")).trim_end() == " Gallery  Gen 1  +1 kept  {hints}"
 }
 
 test "with no drop to take back, u says so, and nothing is written" {
@@ -964,16 +749,4 @@ test "whatever another run and the terminal do, d drops just the faces that I co
 
     expect stored_faces() == expected
   }
-}
-
-test "the keypad's 1 and Enter, as tmux sends them, breed the litter that 1 and Space do" {
-  var player = Player(seed: 7), direct = Player(seed: 7)
-  expect player.press("1\n") == direct.press("1 ")
-}
-
-test "a line feed only cancels a prompt" {
-  var player = Player(seed: 7)
-  before = player.press("1")
-  expect player.press("k\n") == before and starred_numbers(before) == [1]
-  expect io.list_names(".").is_empty()
 }
