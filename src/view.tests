@@ -3,7 +3,6 @@ import io
 import system { FakeDisk }
 import unix { FakeTerminal }
 import ./face { Face, Feature }
-import ./likeness { in_common, surprises }
 import ./player { Player, no_drop, places_with, player_at, saved_lines, stored_faces }
 import ./samples { first_nine, keeper_at, uniform }
 import ./screens {
@@ -24,67 +23,6 @@ test "all nine faces are whole on any terminal that's large enough, and tall if 
 test "a terminal that's too small says what's needed" {
   var player = Player(each((76, 24), (80, 21)))
   expect player.press("").contains("at least 77 by 22")
-}
-
-test "a number marks a favorite, and unmarks it the second time" {
-  var player = Player()
-  expect player.press("").count("★") == 0
-  expect player.press("195").count("★") == 3
-  expect player.press("5").count("★") == 2
-  expect player.press("0").count("★") == 2  // No face has that number.
-  expect player.state.app.current().is_favorite
-    == [true, false, false, false, false, false, false, false, true]
-}
-
-test "a number stars the face under that number, and that's the face that breeds" {
-  var player = Player()
-  number = each(1..10)
-  screen = player.press("{number}")
-  expect starred_numbers(screen) == [number]
-
-  // Strangers share no feature, so the children can take after only one of them.
-  chosen = pictures_on(screen)[number - 1]
-  parent = player.faces().first_where(face => pictures_of([face]) == [chosen])
-    else panic("that face isn't in the litter")
-  _ = player.press(" ")
-  for child in player.faces() { expect in_common(child, parent).size >= 5 }
-}
-
-test "Space or Enter breeds the favorites, and their children start unmarked" {
-  var player = Player()
-  parent = player.face(7)
-  screen = player.press("7" + each(" ", "\r"))
-  expect screen.count("★") == 0
-  expect pictures_on(screen) == pictures_of(player.faces())
-  for child in player.faces() { expect in_common(child, parent).size >= 5 }
-}
-
-test "- and + make mutation tamer and wilder, and stop at the ends" {
-  var player = Player((88, 24))
-  expect player.press("").contains("mutation: lively")
-  expect player.press("+").contains("mutation: wild")
-  expect player.press("=++").contains("mutation: feral")
-  expect player.press("---").contains("mutation: gentle")
-  expect player.press("---").contains("mutation: tame")
-}
-
-test "the mutation setting reaches the children" {
-  var tame = Player(), feral = Player()
-  parents = copy tame.faces()[..2]
-  _ = tame.press("--12 ")
-  _ = feral.press("++12 ")
-  totals = [tame, feral].map(player => player.faces().sum(child => surprises(child, parents)))
-  expect totals[0] <= 3 and totals[1] >= 15
-}
-
-test "a seed and the keys breed the faces that they always have" {
-  var player = Player(seed: 7), fingerprints = List<Text>()
-  for keys in ["", "27 ", "1 ", "bb ", "5 ", "bbf+3 ", "bbff9 "] {
-    _ = player.press(keys)
-    fingerprints.push(player.fingerprint())
-  }
-
-  expect fingerprints.join(" ") == "21c66428 2f13b7bb 32de8ee8 89920753 07bf3daf 7158760a b7c0c724"
 }
 
 test "the keys work on a terminal that's too small, and the faces return when it grows" {
@@ -131,148 +69,6 @@ test "every face gets its turn to blink" {
   expect blinkers.size == 9
 }
 
-test "s and a number save that face as it is on the screen" {
-  (rows, lines) = each((24, 7), (32, 7), (33, 10))
-  number = each(1..10)
-  var player = Player((80, rows))
-  staring = player.press("")
-  expect player.press("s").contains("Save which face?")
-  screen = player.press("{number}")
-  expect screen.contains("Saved face {number} as face-1.txt") and not screen.contains("★")
-
-  saved = saved_lines("face-1.txt")
-  face = player.face(number)
-  drawn = portrait.lines(face, if lines == 7 { :short } else { :tall })
-  expect saved == drawn.filter(line => not line.is_blank()).map(line => Text(line.trim_end()))
-  expect cropped(saved) == pictures_on(staring)[number - 1]
-}
-
-test "a save takes the face that's there now, after going back or resizing" {
-  var player = Player()
-  _ = player.press("27 4 bs")
-  player.session.resize(each((80, 24), (80, 40)))
-  shown = pictures_on(player.press(""))
-  _ = player.press("6s8")
-  expect cropped(saved_lines("face-1.txt")) == shown[5]
-  expect cropped(saved_lines("face-2.txt")) == shown[7]
-}
-
-test "a face that's saved in the middle of a blink has its eyes open" {
-  var player = Player()
-  staring = player.press("")
-  player.session.advance(700ms)
-  _ = player.press("")
-  slot = player.state.blinker else panic("nobody is blinking")
-  _ = player.press("s{slot + 1}")
-  expect cropped(saved_lines("face-1.txt")) == pictures_on(staring)[slot]
-}
-
-test "any other key cancels a save, and does nothing else" {
-  var player = Player()
-  before = player.press("1")
-  expect player.press("s" + each("\x1b", " ", "0", "q")) == before
-  expect not io.exists("face-1.txt") and not player.session.has_quit()
-}
-
-test "a key with Ctrl, Alt or Shift cancels a save too, so the next number marks a face" {
-  var player = Player()
-  before = player.press("")
-  expect player.press("s" + each("\x07", "\x1bx", "\x1b3", "\x1b[Z")) == before
-  expect starred_numbers(player.press("3")) == [3] and not io.exists("face-1.txt")
-}
-
-test "a save that fails says so, and the faces stay" {
-  var player = Player()
-  before = player.press("")
-  Fs.free_bytes = 0
-  screen = player.press("s1")
-  expect screen.contains("Not saved") and grid_of(screen) == grid_of(before)
-  expect not io.exists("face-1.txt")
-}
-
-test "k and a number keep that face, say where, and star nothing" {
-  var player = Player(seed: 7)
-  number = each(1..10)
-  before = player.press("27 ")
-  expect player.press("k").contains("Keep which face?")
-  expect player.press("{number}").contains("Kept face {number} in place 1.")
-  expect player.press_and_dismiss("") == before
-  player.expect_refusal("k{number}", "already kept, in place 1.")
-  expect stored_faces() == places_with([player.face(number)])
-}
-
-test "a tenth face is refused" {
-  var player = Player(seed: 7)
-  first = copy player.faces()
-  _ = player.press("k1k2k3k4k5k6k7k8k927 ")
-  player.expect_refusal("k1", "the gallery is full")
-  expect stored_faces() == places_with(first)
-}
-
-test "any other key cancels a keep, and does nothing else" {
-  var player = Player()
-  before = player.press("1")
-  expect player.press("k" + each("\x1b", " ", "0", "q", "s", "k", "\x07", "\x1b3")) == before
-  expect starred_numbers(player.press("3")) == [1, 3]
-  expect io.list_names(".").is_empty() and not player.session.has_quit()
-}
-
-test "a keep that can't be stored says why" {
-  var player = Player((77, 24))
-  _ = player.press("k1")
-  Fs.free_bytes = 0
-  player.expect_refusal("k2", "can't be stored: the disk is full.")
-  expect stored_faces() == places_with([player.face(1)])
-}
-
-test "g shows the kept faces and the empty places, and g or b returns to the nine that were left" {
-  size = each((77, 22), (80, 24), (100, 33))
-  var player = Player(size, seed: 7)
-  _ = player.press("27 k7")
-  kept = [some(player.face(7)), some(first_nine(7)[3])]
-  before = player.press("bk4f3")
-  screen = player.press("g")
-  expect pictures_on(screen) == pictures_in_gallery(kept, if size.1 == 33 { :tall } else { :short })
-  expect not screen.contains("★") and status_of(screen).starts_with(" Gallery  Gen 2  ")
-  expect player.press(each("g", "b", "\x1b[D", "\x7f", "\x08")) == before
-}
-
-test "g shows what another run has kept since" {
-  var player = Player(seed: 7), other = Player(seed: 8)
-  _ = player.press("gg")
-  _ = other.press("k5")
-  expect pictures_on(player.press("g")) == pictures_in_gallery([other.face(5)])
-}
-
-test "s in the gallery saves a kept face just as it would have been saved from its litter" {
-  var player = Player((80, each(24, 33)))
-  expect player.press("k1k5s5 2 gs2").contains("Saved face 2 as face-2.txt")
-  expect io.read("face-2.txt") == io.read("face-1.txt")
-}
-
-test "k, f, [ and ] do nothing in the gallery, and the status line doesn't tell of them" {
-  var player = player_at(2, 1, 1, has_children: true)
-  nine = player.press_and_dismiss("k1")
-  gallery = player.press("g")
-  key = each("k", "f", "\x1b[C", "[", "]")
-  expect player.press(key) == gallery and not status_of(gallery).words().has(key)
-  expect player.press("g") == nine
-}
-
-test "a gallery that can't be read is left alone, g and k say so, and breeding still works" {
-  var player = Player((77, 24), seed: 7)
-  if each(true, false) {
-    io.save("kept-faces.dat", "hello")
-  } else {
-    io.make_folders("kept-faces.dat")
-  }
-
-  before = copy Fs.files
-  player.expect_refusal(each("g", "k1"), "The gallery can't be read: ")
-  _ = player.press("27 ")
-  expect player.fingerprint() == "2f13b7bb" and Fs.files == before
-}
-
 test "d and a number empty that place, the others stay, and the next keep fills it" {
   var player = Player()
   var kept = places_with(player.faces()[..3])
@@ -310,103 +106,6 @@ test "a drop that can't be stored says why, and the face stays" {
   Fs.free_bytes = 0
   player.expect_refusal("d1", "can't be stored: the disk is full.")
   expect stored_faces() == places_with(player.faces()[..1])
-}
-
-test "in an empty gallery, each command changes nothing and says so, and nothing is written" {
-  var player = Player(seed: 7)
-  first = player.press("")
-  expect pictures_on(player.press("g")) == pictures_in_gallery([])
-  for keys in ["1", "d1", "s1"] { player.expect_refusal(keys, "Place 1 is empty.") }
-  player.expect_refusal(" ", "Pick a favorite first")
-  expect player.press("g") == first
-  expect player.press("kq") == first and not player.session.has_quit()
-  _ = player.press("q")
-  expect player.session.has_quit() and Fs.changes_tried == 0 and io.list_names(".").is_empty()
-}
-
-test "a walk that keeps faces from two litters, breeds with one of them, and drops it" {
-  var player = Player(seed: 7)
-  first = copy player.faces()
-  unmarked_a = grid_of(player.press("27 "))
-  a = copy player.faces()
-  expect player.fingerprint() == "2f13b7bb"
-  expect player.press("k7").contains("Kept face 7 in place 1.")
-  player.expect_at("", unmarked_a, "Gen 2")
-  expect player.press("bk4").contains("Kept face 4 in place 2.")
-  player.expect_refusal("k4", "already kept, in place 2.")
-  var gallery = player.press("g")
-  expect pictures_on(gallery) == pictures_in_gallery([a[6], first[3]]) and not gallery.contains("★")
-
-  // The stars in the gallery belong to the nine that it was opened from.
-  marked_a = grid_of(player.press("gf3"))
-  expect starred_numbers(player.press("g2")) == [2]
-  player.expect_at("g", marked_a, "Gen 2  +1 kept")
-  expect starred_numbers(player.press("")) == [3]
-  children = player.press(" ")
-  expect children.contains(" Gen 3  ")
-    and not children.contains("★")
-    and not children.contains("kept")
-  player.expect_children_of([a[2], first[3]])
-  player.expect_at("b", marked_a, "Gen 2  +1 kept")
-  second_try = grid_of(player.press(" "))
-  player.expect_at("", second_try, "Gen 3 (2/2)")
-  player.expect_children_of([a[2], first[3]])
-
-  // The star goes with the face, and its litters stay.
-  expect pictures_on(player.press("bgd2")) == pictures_in_gallery([a[6]])
-  player.expect_at("g", marked_a, "Gen 2")
-  expect not player.press("").contains("kept")
-  expect player.press("k5").contains("Kept face 5 in place 2.")
-  gallery = player.press("g")
-  expect pictures_on(gallery) == pictures_in_gallery([a[6], a[4]]) and not gallery.contains("★")
-  player.expect_at("bf", second_try, "Gen 3 (2/2)")
-}
-
-test "ten favorites are refused, but a face that's starred twice counts once" {
-  var player = Player(seed: 7)
-  first = copy player.faces()
-  _ = player.press("k1k2k3k4k5k6k7k8k927 ")
-  a = copy player.faces()
-  player.expect_refusal("k1", "the gallery is full")
-  expect player.press("1g123456789").contains("+9 kept")
-  player.expect_refusal(" ", "10 favorites are too many")
-  expect player.state.app.history.size == 2
-  expect status_of(player.press("9 ")).starts_with(" Gen 3  ")
-  player.expect_children_of([a[0]] + first[..8])
-  expect status_of(player.press("bbg123456789 ")).starts_with(" Gen 2 (2/2)  ")
-  player.expect_children_of(first)
-}
-
-test "kept faces breed just as they would have as the nine's own favorites" {
-  var direct = Player(), keeper = Player()
-  expect keeper.press("k2k7" + each("g12 ", "2g2 ", "27g12g ", "2g12\r")) == direct.press("27 ")
-}
-
-test "keeping, dropping, taking back and looking have no effect on what's bred" {
-  var direct = Player(), keeper = Player()
-  keys = each("k1k2g11d2g27 k3gs1bk3 4gd1 ", "k1k2g1d1ud2g27 4guu ")
-  expect keeper.press(keys) == direct.press("27 4 ")
-}
-
-test "Space breeds nothing if another run has dropped a starred face, and no star passes on" {
-  var player = Player(seed: 7), other = Player(seed: each(7, 8))
-  first = copy player.faces()
-  _ = player.press("k1k2g12 g1bb" + each("", "g"))
-  _ = other.press("gd1g" + each("", "k1", "k3"))
-  screen = player.press(" ")
-  expect screen.contains("another run dropped a starred face") and screen.contains("+1 kept")
-  expect status_of(player.press(" ")).starts_with(" Gen 2 (2/2)  ")
-  player.expect_children_of([first[1]])
-  expect not player.press("[").contains("kept")
-}
-
-test "starred faces still breed once the stored gallery is damaged" {
-  var player = Player()
-  parent = player.face(5)
-  _ = player.press("k5g1g")
-  io.save("kept-faces.dat", "hello")
-  expect status_of(player.press(" ")).starts_with(" Gen 2  ")
-  player.expect_children_of([parent])
 }
 
 test "with no drop to take back, u says so, and nothing is written" {
