@@ -2,14 +2,13 @@
 import system { FakeDisk }
 import unix { FakeTerminal }
 import ./face { Face }
-import ./player { Player, no_drop, places_with, saved_lines, stored_faces }
+import ./player { Player, no_drop, open_again, places_with, saved_lines, stored_faces }
 import ./screens {
   cropped, pictures_in_gallery, pictures_of, pictures_on, starred_numbers, status_of,
 }
 
 with Fs, Disk, FileInfo, FileControl = FakeDisk.new(), Terminal = FakeTerminal.new()
 
-const open_again = "Not dropped: that face is new. Open the gallery again."
 const too_small = "Terminal too small: nothing dropped."
 
 // A run that has faces 1 and 2 on its gallery's screen, and the face that another run has since put
@@ -121,4 +120,15 @@ test "a terminal that has shrunk stops a drop, even before the screen is drawn a
   _ = player.press("k1gd")
   (Terminal.columns, Terminal.rows) = each((76, 22), (77, 21))
   expect player.expect_gallery("1", [player.face(1)]).contains(too_small)
+}
+
+test "a paste, or a key with no name, leaves the prompt open" {
+  var player = Player(seed: 7)
+  (one, two) = (player.face(1), player.face(2))
+  _ = player.press("k1k2gd")
+  for code in ["\x1b[200~1\x1b[201~", "\x1b[E"] {
+    expect player.expect_gallery(code, [one, two]).contains("Drop which face?")
+  }
+
+  _ = player.expect_gallery("2", [one])
 }

@@ -1,9 +1,10 @@
+import codec
 import file_details
 import sim
 import system { FakeDisk }
 import tasks
 import ./face { Style }
-import ./samples { keeper_at, uniform }
+import ./samples { first_nine, keeper_at, uniform }
 
 with Fs, Disk, FileInfo, FileControl = FakeDisk.new()
 
@@ -28,6 +29,18 @@ test "any face that's brought back is found again after a power cut" (face: Face
   expect bring_back(Dropped { face, place }).1 == :added(place)
   Disk.restart(each(0..4))
   expect keeper_at(load(), place).face == face and io.list_names(".") == ["kept-faces.dat"]
+}
+
+// What an earlier build stored for seed 7, after keeping faces 1 to 3 and dropping the second.
+const earlier_file =
+  "bb86ccaa822c2ff4e86982b416b7660183a5d4e8e898fb0248010006050004000701e082b416b7660383a5d4"
+    + "e8e898fb0248000707040302080301e0e0e0e0e0e003"
+
+test "a gallery that an earlier build stored still opens" {
+  io.save(path, codec.from_hex(earlier_file) else panic("that isn't hex"))
+  (gallery, faces) = (load(), first_nine(7))
+  expect keeper_at(gallery, 0).face == faces[0] and keeper_at(gallery, 2).face == faces[2]
+  expect gallery.places.count(place => place is none) == 7
 }
 
 test "a file that's damaged anywhere, or cut short, is refused and left untouched" {

@@ -181,3 +181,33 @@ test "starred faces still breed once the stored gallery is damaged" {
   expect status_of(player.press(" ")).starts_with(" Gen 2  ")
   player.expect_children_of([parent])
 }
+
+test "mutation can be set in the gallery, and the next litter has that setting" {
+  var player = Player(seed: 7), direct = Player(seed: 7)
+  line = player.expect_gallery("k2k7g12++", [player.face(2), player.face(7)], [1, 2])
+  expect line.contains("+2 kept") and line.contains("feral")
+  expect status_of(player.press("-")).contains("wild")
+  screen = player.press(" ")
+  expect screen == direct.press("+27 ") and screen.contains("Gen 2") and screen.contains("wild")
+}
+
+test "a narrower face with a kept one's features isn't kept, but it's the one that breeds" {
+  var player = Player(seed: 8), direct = Player(seed: 8)
+  wider = player.face(1)
+  _ = player.press("k11 ")
+  expect player.face(1).styles == wider.styles and player.face(1).width < wider.width
+  player.expect_refusal("k1", "That face is already kept, in place 1.")
+  expect player.expect_gallery("1g1", [wider], [1]).contains("+1 kept")
+  expect player.press(" ") == direct.press("1 1 ")
+}
+
+test "once a damaged gallery is moved away, its stars go, and u brings a face to the new one" {
+  var player = Player(seed: 7)
+  _ = player.press("k1k2g1d2g")
+  io.save("kept-faces.dat", "hello")
+  player.expect_refusal("g", "+1 kept  The gallery can't be read: its file is damaged.")
+  io.rename("kept-faces.dat", "old.dat")
+  expect not player.expect_gallery("g", []).contains("kept")
+  expect player.expect_gallery("u", [none, player.face(2)]).contains("back to place 2.")
+  expect io.read_text("old.dat") == "hello"
+}

@@ -78,6 +78,7 @@ pub fn stored_faces() -> List<Face?> { gallery_file.load().places[..].map(place 
 pub fn places_with(faces: [Face]) -> List<Face?> { List.filled_by(9, place => faces.get(place)) }
 
 pub const no_drop = "There's no drop to take back."
+pub const open_again = "Not dropped: that face is new. Open the gallery again."
 
 // Types the keys, and expects these faces and marks, at this place in the family.
 pub fn Player.expect_at(edit self, keys: Str, grid: Str, place: Str) {

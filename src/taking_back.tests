@@ -4,9 +4,9 @@ import system { FakeDisk }
 import unix { FakeTerminal }
 import ./face { Face }
 import ./gallery_file
-import ./player { Player, no_drop, places_with, stored_faces }
+import ./player { Player, no_drop, open_again, places_with, stored_faces }
 import ./samples { keeper_at, uniform }
-import ./screens { starred_numbers }
+import ./screens { pictures_in_gallery, pictures_on, starred_numbers }
 
 with Fs, Disk, FileInfo, FileControl = FakeDisk.new(), Terminal = FakeTerminal.new()
 
@@ -198,4 +198,27 @@ test "another run's star or late d doesn't reach a face that was dropped and bro
   _ = other.press("g1")
   _ = player.press("gd1u")
   _ = other.expect_gallery(each("gg", "d1", " "), [player.face(1)])
+}
+
+test "u names a twin's place even in a full gallery, and works once another run has dropped that" {
+  var player = Player(seed: 7), other = Player(seed: 7)
+  kept = places_with([1, 4, 3, 2, 5, 6, 7, 8, 9].map(number => player.face(number)))
+  expect player.expect_gallery("k1k2k3k4k5k6k7k8k9gd2d4gk4k2gu", kept)
+    .contains("That face is already kept, in place 2.")
+  _ = other.press("gd2")
+  expect player.expect_gallery("u", kept)
+    .contains("Brought the face back to place 2, not its old one.")
+}
+
+test "a face that returns by a u that's in doubt is too new for d" {
+  var player = Player(seed: 7)
+  one = player.face(1)
+  _ = player.press("k1gd1")
+  Fs.syncs_before_failure = 1  // The new file is synced, but not its name.
+  screen = player.press("u")
+  expect screen.contains("in doubt") and pictures_on(screen) == pictures_in_gallery([])
+  Fs.syncs_before_failure = none
+  expect player.expect_gallery("u", [one]).contains("That face is already kept, in place 1.")
+  expect player.expect_gallery("d1", [one]).contains(open_again)
+  _ = player.expect_gallery("ggd1", [])
 }

@@ -98,7 +98,38 @@ fn share_by_a_link() {
   quit(inner_run, inner)
 }
 
+// A fake disk knows nothing of the limits in package.stet, which are what refuses this.
+fn refuse_a_link_that_leads_out() {
+  io.make_folders("outer/sub")
+  io.copy_file("kept-faces.dat", "outer/kept-faces.dat")
+  file_details.make_symlink("../kept-faces.dat", "outer/sub/kept-faces.dat")
+  child = start("outer/sub")
+  terminal = Exec.stream(child, :input) else panic("it has no terminal")
+  var screen = tui.Pane.new(80, 24, 0)
+  denied = "The gallery can't be read: access is denied."
+  steps: List<(Text, Text)> = [
+    ("", "1-9 pick"),
+    ("g", denied),
+    ("k", "Keep which face?"),
+    ("2", denied),
+    ("s1", "Saved face 1 as face-1.txt"),
+    ("27 ", "Gen 2"),
+  ]
+
+  for (keys, words) in steps {
+    terminal.add(keys.bytes)
+    wait_for(terminal, edit screen, words)
+  }
+
+  quit(child, terminal)
+  if file_details.link_target("outer/sub/kept-faces.dat") != "../kept-faces.dat".bytes
+      or io.read("outer/kept-faces.dat") != io.read("kept-faces.dat") {
+    panic("the link or the gallery has changed")
+  }
+}
+
 fn main() {
   play_alone()
   share_by_a_link()
+  refuse_a_link_that_leads_out()  // This copies the gallery that play_alone left.
 }
