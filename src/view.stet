@@ -9,8 +9,9 @@ import ./gallery { Dropped, Keeper, is_twin }
 import ./gallery_file { Failure }
 import ./grid
 import ./help
+import ./layout { TerminalSize, smallest }
 import ./litter { Slot, litter_size }
-import ./portrait { Height }
+import ./portrait
 import ./status { Prompt, Screen }
 
 const notice_time = 4s
@@ -36,12 +37,11 @@ pub data State {
 // This runs again after every key or timer, so change the state only inside a handler.
 pub fn show(edit state: State) {
   ui.with_size((columns, rows) => {
-    grid_rows = rows - 1  // The last is the status line.
-    is_too_small = not fits_faces(columns, rows)
+    size = TerminalSize { columns, rows }
     if state.prompt == :help {
       ui.canvas((edit frame) => help.paint(edit frame))
-    } else if is_too_small {
-      ui.text("Nine faces need a terminal of at least {grid.min_columns} by {grid.min_rows + 1}.")
+    } else if not size.fits_faces() {
+      ui.text("Nine faces need a terminal of at least {smallest.columns} by {smallest.rows}.")
       ui.spacer()
     } else {
       nine = state.app.current()
@@ -53,13 +53,12 @@ pub fn show(edit state: State) {
     }
 
     status_line(edit state, columns)
-    height = grid.portrait_height(grid_rows)
     ui.intercept_keys(event => match event {
       // Some terminals send Backspace as Ctrl-H, and tmux sends the keypad's Enter as a line feed,
       // which is Ctrl-J.
-      :key(:char('h'), :ctrl) => press(edit state, :backspace, :plain, height, is_too_small)
-      :key(:char('j'), :ctrl) => press(edit state, :enter, :plain, height, is_too_small)
-      :key(key, mods) => press(edit state, key, mods, height, is_too_small)
+      :key(:char('h'), :ctrl) => press(edit state, :backspace, :plain, size)
+      :key(:char('j'), :ctrl) => press(edit state, :enter, :plain, size)
+      :key(key, mods) => press(edit state, key, mods, size)
       else => false
     })
   })
@@ -67,13 +66,9 @@ pub fn show(edit state: State) {
   blink(edit state)
 }
 
-fn fits_faces(columns: Int, rows: Int) -> Bool {
-  columns >= grid.min_columns and rows - 1 >= grid.min_rows
-}
-
 // term_ui may hand on a key before it has heard of a resize that came first.
 fn has_just_shrunk() -> Bool {
-  Terminal.size(:output) is :ok(columns, rows) and not fits_faces(columns, rows)
+  Terminal.size(:output) is :ok(columns, rows) and not TerminalSize { columns, rows }.fits_faces()
 }
 
 // Faces blink one at a time, since two that differ only in their pupils would look alike with their
@@ -126,7 +121,7 @@ fn face_at(state: State, slot: Slot) -> Face? {
 fn empty_place(place: Slot) -> Text { "Place {place + 1} is empty." }
 
 // Every key comes here. Returns false to pass it on to term_ui, which handles Ctrl-C and Ctrl-Z.
-fn press(edit state: State, key: Key, mods: Mods, height: Height, is_too_small: Bool) -> Bool {
+fn press(edit state: State, key: Key, mods: Mods, size: TerminalSize) -> Bool {
   // No key ever loses or changes a litter.
   claim keeps_litters(old state.app.history, state.app.history)
 
@@ -145,7 +140,7 @@ fn press(edit state: State, key: Key, mods: Mods, height: Height, is_too_small: 
   spec is_on_a_face = slot_for(key) is some(slot) and face_at(old state, slot) is not none
   claim album.save.calls.size == Int(answered == :save and is_on_a_face)
   claim gallery_file.keep.calls.size == Int(answered == :keep)
-  claim gallery_file.drop.calls.size <= Int(answered == :drop and not is_too_small)
+  claim gallery_file.drop.calls.size <= Int(answered == :drop and size.fits_faces())
 
   // Only a plain u in the gallery brings a face back. Among the nine, it does nothing.
   spec is_u = key == :char('u') and mods is :plain and old state.prompt is none
@@ -169,9 +164,9 @@ fn press(edit state: State, key: Key, mods: Mods, height: Height, is_too_small: 
   state.notice_id += 1
   match prompt {
     none => handle_key(edit state, key)
-    some(:save) => finish_saving(edit state, key, height)
+    some(:save) => finish_saving(edit state, key, size)
     some(:keep) => finish_keeping(edit state, key)
-    some(:drop) => finish_dropping(edit state, key, is_too_small)
+    some(:drop) => finish_dropping(edit state, key, size)
     some(:help) => {}
   }
 
@@ -266,14 +261,14 @@ fn open_gallery(edit state: State) {
 }
 
 // The face is saved at the height that it has on the screen, and with its eyes open.
-fn finish_saving(edit state: State, key: Key, height: Height) {
+fn finish_saving(edit state: State, key: Key, size: TerminalSize) {
   // A number saves that face of those on the screen, once. No other key saves anything.
   claim album.save.calls.size
     == Int(slot_for(key) is some(slot) and face_at(old state, slot) is not none)
   claim before album.save(picture) {
     slot_for(key) is some(slot)
       and face_at(old state, slot) is some(face)
-      and picture == portrait.lines(face, height, is_blinking: false)
+      and picture == portrait.lines(face, size.portrait_height(), is_blinking: false)
   }
 
   claim identical(state.app, old state.app)
@@ -284,7 +279,7 @@ fn finish_saving(edit state: State, key: Key, height: Height) {
     return
   }
 
-  name = album.save(portrait.lines(face, height)) catch e {
+  name = album.save(portrait.lines(face, size.portrait_height())) catch e {
     state.notice = "Not saved: {e}"
     return
   }
@@ -311,7 +306,7 @@ fn finish_keeping(edit state: State, key: Key) {
   }
 }
 
-fn finish_dropping(edit state: State, key: Key, is_too_small: Bool) {
+fn finish_dropping(edit state: State, key: Key, size: TerminalSize) {
   // It asks to drop the very keeper that's shown under that number.
   claim before gallery_file.drop(place, seen) {
     slot_for(key) == place and (old state).app.gallery.places[place] == seen
@@ -319,7 +314,7 @@ fn finish_dropping(edit state: State, key: Key, is_too_small: Bool) {
 
   // It never asks while no face is shown, or for one that came after the gallery was opened.
   claim before gallery_file.drop(place, seen) {
-    not is_too_small and (old state).droppable[place] == seen
+    size.fits_faces() and (old state).droppable[place] == seen
   }
 
   // The face that's remembered is the very one that was dropped, or may have been.
@@ -332,7 +327,7 @@ fn finish_dropping(edit state: State, key: Key, is_too_small: Bool) {
   }
 
   place = slot_for(key) else return
-  if is_too_small or has_just_shrunk() {
+  if not size.fits_faces() or has_just_shrunk() {
     // The reason comes first, since a narrow terminal loses words from the end.
     state.notice = "Terminal too small: nothing dropped."
     return
