@@ -8,8 +8,9 @@ import ./app { App }
 import ./face { Face }
 import ./gallery_file
 import ./likeness { takes_after }
+import ./notice { next_frame }
 import ./screens { grid_of, pictures_in_gallery, pictures_on, starred_numbers, status_of }
-import ./view { State, next_frame }
+import ./view { State }
 
 pub data Player { state: State, session: ui.Session }
 

@@ -50,7 +50,7 @@ test "at any width, the status line has whole words, and what matters most while
   if newer > 0 { vital.push("]") }
 
   roomy = player.status_at(200)
-  notice = player.state.notice
+  notice = player.state.notice.text
   for columns in 1..120 {
     line = player.status_at(columns)
     expect line.words().all(word => roomy.words().has(word) or word == "move")
@@ -90,7 +90,7 @@ test "hints are shortened before any is dropped, apart from those for k and g" {
 test "a long message stays whole, with the keys that go somewhere" {
   var player = player_at(2, 1, 1, has_children: true)
   message = "Not saved: " + "why ".repeat(14) + "not"
-  player.state.notice = message
+  player.state.notice.post(message)
   expect player.status_at(78) == " {message}  f [ ]"
   expect player.status_at(71) == " {message}"
 }
@@ -107,7 +107,7 @@ test "no hint, message or prompt crowds out the count of starred kept faces" {
     line = player.status_at(columns)
     expect line.contains(" +2 kept")
       and line.words().all(word => roomy.words().has(word) or word == "move")
-    if columns >= 77 { expect line.contains(player.state.notice) }
+    if columns >= 77 { expect line.contains(player.state.notice.text) }
     if columns >= 77 and keys is "" | "g" { expect line.contains("? help") }
   }
 }

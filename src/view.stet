@@ -11,20 +11,17 @@ import ./grid
 import ./help
 import ./layout { TerminalSize, smallest }
 import ./litter { Slot, litter_size }
+import ./notice { Notice }
 import ./portrait
 import ./status { Prompt, Screen }
 
-const notice_time = 4s
-pub const next_frame = 1ms  // A timer of 0s would go off before this frame is drawn.
 const blink_time = 150ms
 const time_between_blinks = 700ms
 
 pub data State {
   app: App,
   screen: Screen = :nine,
-  notice: Text = "",             // shown in place of most keys
-  notice_id: Int = 0,            // tells a notice from an earlier one with the same words
-  drawn_notice_id: Int? = none,  // the last notice that has reached the screen
+  notice: Notice = Notice.blank(),
   blinker: Slot? = none,
   prompt: Prompt? = none,
   last_drop: Dropped? = none,  // what u would bring back
@@ -83,17 +80,9 @@ fn blink(edit state: State) {
 
 fn status_line(edit state: State, columns: Int) {
   if state.prompt is some(prompt) { return bar(status.prompt(state.app, prompt, columns)) }
-  if state.notice.is_empty() { return bar(status.keys(state.app, state.screen, columns)) }
-  bar(status.notice(state.app, state.screen, state.notice, columns))
-
-  // term_ui's clock stands still until the frame is drawn, however long the keys' work has taken.
-  // So the notice's time starts in the next frame. The timers are named after the notice, so that a
-  // new one gets its full time.
-  if state.drawn_notice_id != state.notice_id {
-    if ui.after("drawn {state.notice_id}", next_frame) { state.drawn_notice_id = state.notice_id }
-  } else if ui.after("notice {state.notice_id}", notice_time) {
-    state.notice.clear()
-  }
+  if state.notice.text.is_empty() { return bar(status.keys(state.app, state.screen, columns)) }
+  bar(status.notice(state.app, state.screen, state.notice.text, columns))
+  state.notice.run_timer()
 }
 
 fn bar(text: Str) { ui.label(text, style: Style { reverse: true }) }
@@ -161,7 +150,6 @@ fn press(edit state: State, key: Key, mods: Mods, size: TerminalSize) -> Bool {
   prompt = state.prompt.take()
   if mods is not :plain { return false }
   state.notice.clear()
-  state.notice_id += 1
   match prompt {
     none => handle_key(edit state, key)
     some(:save) => finish_saving(edit state, key, size)
@@ -192,13 +180,13 @@ fn handle_key_on_nine(edit state: State, key: Key) {
   if slot_for(key) is some(slot) { return state.app.toggle_favorite(slot) }
   match key {
     :char('b') | :left | :backspace => if not state.app.go(:back) {
-      state.notice = "This is the first generation."
+      state.notice.post("This is the first generation.")
     }
     :char('f') | :right => if not state.app.go(:forward) {
-      state.notice = "This is the newest generation of its line."
+      state.notice.post("This is the newest generation of its line.")
     }
-    :char('[') => if not state.app.go(:older) { state.notice = "There's no older litter here." }
-    :char(']') => if not state.app.go(:newer) { state.notice = "There's no newer litter here." }
+    :char('[') => if not state.app.go(:older) { state.notice.post("There's no older litter here.") }
+    :char(']') => if not state.app.go(:newer) { state.notice.post("There's no newer litter here.") }
     :char('k') => state.prompt = :keep
     :char('g') => open_gallery(edit state)
     else => {}
@@ -207,7 +195,7 @@ fn handle_key_on_nine(edit state: State, key: Key) {
 
 fn handle_key_in_gallery(edit state: State, key: Key) {
   if slot_for(key) is some(place) and not state.app.toggle_kept(place) {
-    state.notice = empty_place(place)
+    state.notice.post(empty_place(place))
   }
 
   match key {
@@ -236,13 +224,13 @@ fn breed(edit state: State) {
   }
 
   if state.app.current().kept_stars != stars {
-    state.notice = "Not bred: another run dropped a starred face."
+    state.notice.post("Not bred: another run dropped a starred face.")
   } else if state.app.breed() {
     state.screen = :nine
   } else if state.app.parents().is_empty() {
-    state.notice = "Pick a favorite first, with the keys 1 to 9."
+    state.notice.post("Pick a favorite first, with the keys 1 to 9.")
   } else {
-    state.notice = "{state.app.parents().size} favorites are too many: 9 at most."
+    state.notice.post("{state.app.parents().size} favorites are too many: 9 at most.")
   }
 }
 
@@ -251,7 +239,7 @@ fn open_gallery(edit state: State) {
   claim never uses files except [files.read]
 
   now = gallery_file.load() catch e {
-    state.notice = explain(e)
+    state.notice.post(explain(e))
     return
   }
 
@@ -275,16 +263,16 @@ fn finish_saving(edit state: State, key: Key, size: TerminalSize) {
 
   slot = slot_for(key) else return
   face = face_at(state, slot) else {
-    state.notice = empty_place(slot)
+    state.notice.post(empty_place(slot))
     return
   }
 
   name = album.save(portrait.lines(face, size.portrait_height())) catch e {
-    state.notice = "Not saved: {e}"
+    state.notice.post("Not saved: {e}")
     return
   }
 
-  state.notice = "Saved face {slot + 1} as {name}."
+  state.notice.post("Saved face {slot + 1} as {name}.")
 }
 
 fn finish_keeping(edit state: State, key: Key) {
@@ -294,16 +282,16 @@ fn finish_keeping(edit state: State, key: Key) {
 
   slot = slot_for(key) else return
   (now, keeping) = gallery_file.keep(state.app.current().litter.faces[slot]) catch e {
-    state.notice = explain(e)
+    state.notice.post(explain(e))
     return
   }
 
   state.app.see_gallery(now)
-  state.notice = match keeping {
+  state.notice.post(match keeping {
     :added(place) => "Kept face {slot + 1} in place {place + 1}."
     :already_at(place) => "That face is already kept, in place {place + 1}."
     :full => "Not kept: the gallery is full."
-  }
+  })
 }
 
 fn finish_dropping(edit state: State, key: Key, size: TerminalSize) {
@@ -329,17 +317,17 @@ fn finish_dropping(edit state: State, key: Key, size: TerminalSize) {
   place = slot_for(key) else return
   if not size.fits_faces() or has_just_shrunk() {
     // The reason comes first, since a narrow terminal loses words from the end.
-    state.notice = "Terminal too small: nothing dropped."
+    state.notice.post("Terminal too small: nothing dropped.")
     return
   }
 
   seen = state.app.gallery.places[place] else {
-    state.notice = empty_place(place)
+    state.notice.post(empty_place(place))
     return
   }
 
   if state.droppable[place] != seen {
-    state.notice = "Not dropped: that face is new. Open the gallery again."
+    state.notice.post("Not dropped: that face is new. Open the gallery again.")
     return
   }
 
@@ -347,16 +335,16 @@ fn finish_dropping(edit state: State, key: Key, size: TerminalSize) {
   (now, is_dropped) = gallery_file.drop(place, seen) catch e {
     // The face may be gone, and then this is the only way back for it.
     if e is :in_doubt(_) { state.last_drop = dropped }
-    state.notice = explain(e)
+    state.notice.post(explain(e))
     return
   }
 
   state.app.see_gallery(now)
   if is_dropped {
     state.last_drop = dropped
-    state.notice = "Dropped the face in place {place + 1}. u undoes it."
+    state.notice.post("Dropped the face in place {place + 1}. u undoes it.")
   } else {
-    state.notice = "Another run had already dropped that face."
+    state.notice.post("Another run had already dropped that face.")
   }
 }
 
@@ -403,12 +391,12 @@ fn take_back_drop(edit state: State) {
   }
 
   dropped = state.last_drop else {
-    state.notice = "There's no drop to take back."
+    state.notice.post("There's no drop to take back.")
     return
   }
 
   (now, keeping) = gallery_file.bring_back(dropped) catch e {
-    state.notice = explain(e)
+    state.notice.post(explain(e))
     return
   }
 
@@ -418,7 +406,7 @@ fn take_back_drop(edit state: State) {
     state.droppable[place] = now.places[place]
   }
 
-  state.notice = match keeping {
+  state.notice.post(match keeping {
     :added(place) if place == dropped.place => "Brought the face back to place {place + 1}."
     :added(place) => "Brought the face back to place {place + 1}, not its old one."
     :already_at(place) if now.places[place]?.face == dropped.face =>
@@ -427,7 +415,7 @@ fn take_back_drop(edit state: State) {
 
     // Making room with d is the obvious next step, and would lose the face for good.
     :full => "No room: the gallery is full. A new drop would forget the face."
-  }
+  })
 }
 
 fn explain(failure: Failure) -> Text {
