@@ -3,14 +3,15 @@ import unix { Terminal }
 import extra/term_ui as ui
 import extra/tui { Key, Mods, Style }
 import ./album
-import ./app { App, differ_only_in_kept_stars, keeps_litters }
+import ./app { App, Move, differ_only_in_kept_stars, keeps_litters }
 import ./face { Face }
 import ./gallery { Dropped, Keeper, is_twin }
-import ./gallery_file { Failure }
+import ./gallery_file
 import ./grid
 import ./help
 import ./layout { TerminalSize, smallest }
 import ./litter { Slot, litter_size }
+import ./message { Message }
 import ./notice { Notice }
 import ./portrait
 import ./status { Prompt, Screen }
@@ -107,8 +108,6 @@ fn face_at(state: State, slot: Slot) -> Face? {
   }
 }
 
-fn empty_place(place: Slot) -> Text { "Place {place + 1} is empty." }
-
 // Every key comes here. Returns false to pass it on to term_ui, which handles Ctrl-C and Ctrl-Z.
 fn press(edit state: State, key: Key, mods: Mods, size: TerminalSize) -> Bool {
   // No key ever loses or changes a litter.
@@ -150,63 +149,91 @@ fn press(edit state: State, key: Key, mods: Mods, size: TerminalSize) -> Bool {
   prompt = state.prompt.take()
   if mods is not :plain { return false }
   state.notice.clear()
-  match prompt {
+  message = match prompt {
     none => handle_key(edit state, key)
-    some(:save) => finish_saving(edit state, key, size)
-    some(:keep) => finish_keeping(edit state, key)
-    some(:drop) => finish_dropping(edit state, key, size)
-    some(:help) => {}
+    some(waiting) => answer_prompt(edit state, waiting, key, size)
   }
 
+  if message is some(news) { state.notice.post(news.words()) }
   true
 }
 
-fn handle_key(edit state: State, key: Key) {
+fn answer_prompt(edit state: State, prompt: Prompt, key: Key, size: TerminalSize) -> Message? {
+  // What's saved, kept or dropped is the very face that's shown under that number.
+  claim before album.save(picture) {
+    slot_for(key) is some(slot)
+      and face_at(old state, slot) is some(face)
+      and picture == portrait.lines(face, size.portrait_height(), is_blinking: false)
+  }
+
+  claim before gallery_file.keep(face) {
+    slot_for(key) is some(slot) and face == (old state).app.current().litter.faces[slot]
+  }
+
+  claim before gallery_file.drop(place, seen) {
+    slot_for(key) == place and (old state).app.gallery.places[place] == seen
+  }
+
+  slot = try slot_for(key)  // Any other key only cancels the prompt.
+  match prompt {
+    :save => save(state, slot, size)
+    :keep => keep(edit state.app, slot)
+    :drop => drop(edit state, slot, size)
+    :help => none
+  }
+}
+
+fn handle_key(edit state: State, key: Key) -> Message? {
   match key {
-    :char(' ') | :enter => breed(edit state)
+    :char(' ') | :enter => return breed(edit state)
     :char('-') | :char('_') | :down => state.app.mutation = state.app.mutation.tamer()
     :char('+') | :char('=') | :up => state.app.mutation = state.app.mutation.wilder()
     :char('s') => state.prompt = :save
     :char('?') => state.prompt = :help
     :char('q') => ui.quit()
-    else => match state.screen {
+    else => return match state.screen {
       :nine => handle_key_on_nine(edit state, key)
       :gallery => handle_key_in_gallery(edit state, key)
     }
   }
+
+  none
 }
 
-fn handle_key_on_nine(edit state: State, key: Key) {
-  if slot_for(key) is some(slot) { return state.app.toggle_favorite(slot) }
+fn handle_key_on_nine(edit state: State, key: Key) -> Message? {
   match key {
-    :char('b') | :left | :backspace => if not state.app.go(:back) {
-      state.notice.post("This is the first generation.")
-    }
-    :char('f') | :right => if not state.app.go(:forward) {
-      state.notice.post("This is the newest generation of its line.")
-    }
-    :char('[') => if not state.app.go(:older) { state.notice.post("There's no older litter here.") }
-    :char(']') => if not state.app.go(:newer) { state.notice.post("There's no newer litter here.") }
+    :char('b') | :left | :backspace => return go(edit state.app, :back)
+    :char('f') | :right => return go(edit state.app, :forward)
+    :char('[') => return go(edit state.app, :older)
+    :char(']') => return go(edit state.app, :newer)
     :char('k') => state.prompt = :keep
-    :char('g') => open_gallery(edit state)
-    else => {}
+    :char('g') => return open_gallery(edit state)
+    else => if slot_for(key) is some(slot) { state.app.toggle_favorite(slot) }
   }
+
+  none
 }
 
-fn handle_key_in_gallery(edit state: State, key: Key) {
-  if slot_for(key) is some(place) and not state.app.toggle_kept(place) {
-    state.notice.post(empty_place(place))
-  }
-
+fn handle_key_in_gallery(edit state: State, key: Key) -> Message? {
   match key {
     :char('g') | :char('b') | :left | :backspace => state.screen = :nine
     :char('d') => state.prompt = :drop
-    :char('u') => take_back_drop(edit state)
-    else => {}
+    :char('u') => return take_back_drop(edit state)
+    else => if slot_for(key) is some(place) { return star_kept_face(edit state.app, place) }
   }
+
+  none
 }
 
-fn breed(edit state: State) {
+fn go(edit app: App, move: Move) -> Message? {
+  if app.go(move) { none } else { :nowhere_to_go(move) }
+}
+
+fn star_kept_face(edit app: App, place: Slot) -> Message? {
+  if app.toggle_kept(place) { none } else { :empty_place(place) }
+}
+
+fn breed(edit state: State) -> Message? {
   // The parents are those that were starred on the screen, whatever other runs have done since.
   claim before App.breed(app) {
     app.current() == (old state).app.current() and every place in 0..litter_size {
@@ -223,132 +250,80 @@ fn breed(edit state: State) {
     state.app.see_gallery(gallery_file.load() catch _ { state.app.gallery })
   }
 
-  if state.app.current().kept_stars != stars {
-    state.notice.post("Not bred: another run dropped a starred face.")
-  } else if state.app.breed() {
-    state.screen = :nine
-  } else if state.app.parents().is_empty() {
-    state.notice.post("Pick a favorite first, with the keys 1 to 9.")
-  } else {
-    state.notice.post("{state.app.parents().size} favorites are too many: 9 at most.")
+  if state.app.current().kept_stars != stars { return :starred_face_gone }
+  if not state.app.breed() {
+    count = state.app.parents().size
+    return if count == 0 { :no_parent } else { :too_many_parents(count) }
   }
+
+  state.screen = :nine
+  none
 }
 
-fn open_gallery(edit state: State) {
+fn open_gallery(edit state: State) -> Message? {
   // Merely looking writes nothing.
   claim never uses files except [files.read]
 
-  now = gallery_file.load() catch e {
-    state.notice.post(explain(e))
-    return
-  }
-
+  now = gallery_file.load() catch e { return :gallery_failed(e) }
   state.app.see_gallery(now)
   state.droppable = now.places
   state.screen = :gallery
+  none
 }
 
 // The face is saved at the height that it has on the screen, and with its eyes open.
-fn finish_saving(edit state: State, key: Key, size: TerminalSize) {
-  // A number saves that face of those on the screen, once. No other key saves anything.
-  claim album.save.calls.size
-    == Int(slot_for(key) is some(slot) and face_at(old state, slot) is not none)
-  claim before album.save(picture) {
-    slot_for(key) is some(slot)
-      and face_at(old state, slot) is some(face)
-      and picture == portrait.lines(face, size.portrait_height(), is_blinking: false)
-  }
+fn save(state: State, slot: Slot, size: TerminalSize) -> Message {
+  claim album.save.calls.size == Int(face_at(state, slot) is not none)
 
-  claim identical(state.app, old state.app)
-
-  slot = slot_for(key) else return
-  face = face_at(state, slot) else {
-    state.notice.post(empty_place(slot))
-    return
-  }
-
-  name = album.save(portrait.lines(face, size.portrait_height())) catch e {
-    state.notice.post("Not saved: {e}")
-    return
-  }
-
-  state.notice.post("Saved face {slot + 1} as {name}.")
+  face = face_at(state, slot) else return :empty_place(slot)
+  name = album.save(portrait.lines(face, size.portrait_height())) catch e { return :not_saved(e) }
+  :saved(slot, name)
 }
 
-fn finish_keeping(edit state: State, key: Key) {
-  claim before gallery_file.keep(face) {
-    slot_for(key) is some(slot) and face == (old state).app.current().litter.faces[slot]
+fn keep(edit app: App, slot: Slot) -> Message {
+  face = app.current().litter.faces[slot]
+  (now, keeping) = gallery_file.keep(face) catch e { return :gallery_failed(e) }
+  app.see_gallery(now)
+  match keeping {
+    :added(place) => :kept(slot, place)
+    :already_at(place) => :already_kept(place)
+    :full => :no_room_to_keep
   }
-
-  slot = slot_for(key) else return
-  (now, keeping) = gallery_file.keep(state.app.current().litter.faces[slot]) catch e {
-    state.notice.post(explain(e))
-    return
-  }
-
-  state.app.see_gallery(now)
-  state.notice.post(match keeping {
-    :added(place) => "Kept face {slot + 1} in place {place + 1}."
-    :already_at(place) => "That face is already kept, in place {place + 1}."
-    :full => "Not kept: the gallery is full."
-  })
 }
 
-fn finish_dropping(edit state: State, key: Key, size: TerminalSize) {
-  // It asks to drop the very keeper that's shown under that number.
-  claim before gallery_file.drop(place, seen) {
-    slot_for(key) == place and (old state).app.gallery.places[place] == seen
-  }
-
+fn drop(edit state: State, place: Slot, size: TerminalSize) -> Message {
   // It never asks while no face is shown, or for one that came after the gallery was opened.
-  claim before gallery_file.drop(place, seen) {
-    size.fits_faces() and (old state).droppable[place] == seen
+  claim before gallery_file.drop(at, seen) {
+    size.fits_faces() and (old state).droppable[at] == seen
   }
 
   // The face that's remembered is the very one that was dropped, or may have been.
   claim if gallery_file.drop returned (_, true) or gallery_file.drop failed :in_doubt(_) {
     state.last_drop is some(remembered)
-      and slot_for(key) == remembered.place
+      and remembered.place == place
       and (old state).app.gallery.places[remembered.place]?.face == remembered.face
   } else {
     state.last_drop == old state.last_drop
   }
 
-  place = slot_for(key) else return
-  if not size.fits_faces() or has_just_shrunk() {
-    // The reason comes first, since a narrow terminal loses words from the end.
-    state.notice.post("Terminal too small: nothing dropped.")
-    return
-  }
-
-  seen = state.app.gallery.places[place] else {
-    state.notice.post(empty_place(place))
-    return
-  }
-
-  if state.droppable[place] != seen {
-    state.notice.post("Not dropped: that face is new. Open the gallery again.")
-    return
-  }
+  if not size.fits_faces() or has_just_shrunk() { return :too_small_to_drop }
+  seen = state.app.gallery.places[place] else return :empty_place(place)
+  if state.droppable[place] != seen { return :too_new_to_drop }
 
   dropped = Dropped { face: seen.face, place }
   (now, is_dropped) = gallery_file.drop(place, seen) catch e {
     // The face may be gone, and then this is the only way back for it.
     if e is :in_doubt(_) { state.last_drop = dropped }
-    state.notice.post(explain(e))
-    return
+    return :gallery_failed(e)
   }
 
   state.app.see_gallery(now)
-  if is_dropped {
-    state.last_drop = dropped
-    state.notice.post("Dropped the face in place {place + 1}. u undoes it.")
-  } else {
-    state.notice.post("Another run had already dropped that face.")
-  }
+  if not is_dropped { return :already_dropped }
+  state.last_drop = dropped
+  :dropped(place)
 }
 
-fn take_back_drop(edit state: State) {
+fn take_back_drop(edit state: State) -> Message {
   // It asks for the face that's remembered, and forgets it just when it's back.
   claim before gallery_file.bring_back(dropped) { (old state).last_drop == dropped }
   claim if gallery_file.bring_back returned (_, :added(_)) {
@@ -390,39 +365,19 @@ fn take_back_drop(edit state: State) {
     }
   }
 
-  dropped = state.last_drop else {
-    state.notice.post("There's no drop to take back.")
-    return
-  }
-
-  (now, keeping) = gallery_file.bring_back(dropped) catch e {
-    state.notice.post(explain(e))
-    return
-  }
-
+  dropped = state.last_drop else return :no_drop
+  (now, keeping) = gallery_file.bring_back(dropped) catch e { return :gallery_failed(e) }
   state.app.see_gallery(now)
   if keeping is :added(place) {
     state.last_drop = none
     state.droppable[place] = now.places[place]
   }
 
-  state.notice.post(match keeping {
-    :added(place) if place == dropped.place => "Brought the face back to place {place + 1}."
-    :added(place) => "Brought the face back to place {place + 1}, not its old one."
-    :already_at(place) if now.places[place]?.face == dropped.face =>
-      "That face is already kept, in place {place + 1}."
-    :already_at(place) => "Not brought back: place {place + 1} has a face with the same features."
-
-    // Making room with d is the obvious next step, and would lose the face for good.
-    :full => "No room: the gallery is full. A new drop would forget the face."
-  })
-}
-
-fn explain(failure: Failure) -> Text {
-  match failure {
-    :damaged => "The gallery can't be read: its file is damaged."
-    :unreadable(reason) => "The gallery can't be read: {reason}."
-    :not_stored(reason) => "The gallery can't be stored: {reason}."
-    :in_doubt(reason) => "That change is in doubt: {reason}."
+  match keeping {
+    :added(place) if place == dropped.place => :brought_back(place)
+    :added(place) => :brought_back_elsewhere(place)
+    :already_at(place) if now.places[place]?.face == dropped.face => :already_kept(place)
+    :already_at(place) => :twin_is_kept(place)
+    :full => :no_room_to_return
   }
 }
