@@ -3,9 +3,9 @@ import unix { Terminal }
 import extra/term_ui as ui
 import extra/tui { Key, Mods, Style }
 import ./album
-import ./app { App, Move, differ_only_in_kept_stars, keeps_litters }
+import ./app { App, Move, keeps_litters }
+import ./drops { Drops }
 import ./face { Face }
-import ./gallery { Dropped, Keeper, is_twin }
 import ./gallery_file
 import ./grid
 import ./help
@@ -25,11 +25,7 @@ pub data State {
   notice: Notice = Notice.blank(),
   blinker: Slot? = none,
   prompt: Prompt? = none,
-  last_drop: Dropped? = none,  // what u would bring back
-
-  // The gallery as it was last opened, and what u has brought back since. The screen may have newer
-  // faces, which nobody need have seen, so d only drops these.
-  droppable: [Keeper?; litter_size] = [none; litter_size],
+  drops: Drops = Drops.new(),
 }
 
 // This runs again after every key or timer, so change the state only inside a handler.
@@ -62,11 +58,6 @@ pub fn show(edit state: State) {
   })
 
   blink(edit state)
-}
-
-// term_ui may hand on a key before it has heard of a resize that came first.
-fn has_just_shrunk() -> Bool {
-  Terminal.size(:output) is :ok(columns, rows) and not TerminalSize { columns, rows }.fits_faces()
 }
 
 // Faces blink one at a time, since two that differ only in their pupils would look alike with their
@@ -132,18 +123,18 @@ fn press(edit state: State, key: Key, mods: Mods, size: TerminalSize) -> Bool {
 
   // Only a plain u in the gallery brings a face back. Among the nine, it does nothing.
   spec is_u = key == :char('u') and mods is :plain and old state.prompt is none
-  spec takes_back = is_u and old state.screen is :gallery and old state.last_drop is not none
+  spec takes_back = is_u and old state.screen is :gallery and old state.drops.latest is not none
   claim gallery_file.bring_back.calls.size == Int(takes_back)
   claim if is_u and not takes_back { identical(state.app, old state.app) }
 
   // A drop is remembered through every other key.
-  claim if not takes_back and answered != :drop { state.last_drop == old state.last_drop }
+  claim if not takes_back and answered != :drop { state.drops.latest == old state.drops.latest }
 
   // Only opening the gallery or bringing a face back lets d drop anything more.
   claim if old state.screen is :nine and state.screen is :gallery {
-    state.droppable == state.app.gallery.places
+    state.drops.droppable == state.app.gallery.places
   } else {
-    takes_back or state.droppable == old state.droppable
+    takes_back or state.drops.droppable == old state.drops.droppable
   }
 
   prompt = state.prompt.take()
@@ -178,7 +169,7 @@ fn answer_prompt(edit state: State, prompt: Prompt, key: Key, size: TerminalSize
   match prompt {
     :save => save(state, slot, size)
     :keep => keep(edit state.app, slot)
-    :drop => drop(edit state, slot, size)
+    :drop => state.drops.drop(edit state.app, slot, size)
     :help => none
   }
 }
@@ -218,7 +209,7 @@ fn handle_key_in_gallery(edit state: State, key: Key) -> Message? {
   match key {
     :char('g') | :char('b') | :left | :backspace => state.screen = :nine
     :char('d') => state.prompt = :drop
-    :char('u') => return take_back_drop(edit state)
+    :char('u') => return state.drops.take_back(edit state.app)
     else => if slot_for(key) is some(place) { return star_kept_face(edit state.app, place) }
   }
 
@@ -266,7 +257,7 @@ fn open_gallery(edit state: State) -> Message? {
 
   now = gallery_file.load() catch e { return :gallery_failed(e) }
   state.app.see_gallery(now)
-  state.droppable = now.places
+  state.drops.note_opening(now)
   state.screen = :gallery
   none
 }
@@ -288,96 +279,5 @@ fn keep(edit app: App, slot: Slot) -> Message {
     :added(place) => :kept(slot, place)
     :already_at(place) => :already_kept(place)
     :full => :no_room_to_keep
-  }
-}
-
-fn drop(edit state: State, place: Slot, size: TerminalSize) -> Message {
-  // It never asks while no face is shown, or for one that came after the gallery was opened.
-  claim before gallery_file.drop(at, seen) {
-    size.fits_faces() and (old state).droppable[at] == seen
-  }
-
-  // The face that's remembered is the very one that was dropped, or may have been.
-  claim if gallery_file.drop returned (_, true) or gallery_file.drop failed :in_doubt(_) {
-    state.last_drop is some(remembered)
-      and remembered.place == place
-      and (old state).app.gallery.places[remembered.place]?.face == remembered.face
-  } else {
-    state.last_drop == old state.last_drop
-  }
-
-  if not size.fits_faces() or has_just_shrunk() { return :too_small_to_drop }
-  seen = state.app.gallery.places[place] else return :empty_place(place)
-  if state.droppable[place] != seen { return :too_new_to_drop }
-
-  dropped = Dropped { face: seen.face, place }
-  (now, is_dropped) = gallery_file.drop(place, seen) catch e {
-    // The face may be gone, and then this is the only way back for it.
-    if e is :in_doubt(_) { state.last_drop = dropped }
-    return :gallery_failed(e)
-  }
-
-  state.app.see_gallery(now)
-  if not is_dropped { return :already_dropped }
-  state.last_drop = dropped
-  :dropped(place)
-}
-
-fn take_back_drop(edit state: State) -> Message {
-  // It asks for the face that's remembered, and forgets it just when it's back.
-  claim before gallery_file.bring_back(dropped) { (old state).last_drop == dropped }
-  claim if gallery_file.bring_back returned (_, :added(_)) {
-    state.last_drop is none
-  } else {
-    state.last_drop == old state.last_drop
-  }
-
-  claim every gallery_file.bring_back(dropped) returned outcome {
-    if outcome.1 is :added(at) { state.app.gallery.places[at]?.face == dropped.face }
-  }
-
-  // This run then knows the gallery as it was stored. A failure changes nothing.
-  claim every gallery_file.bring_back(_) returned outcome { state.app.gallery == outcome.0 }
-  claim if gallery_file.bring_back never returned _ { identical(state.app, old state.app) }
-
-  // If the gallery can be read and stored, the face is left out only for a twin or lack of room.
-  claim every gallery_file.bring_back(dropped) returned _ {
-    not state.app.gallery.places.has(none)
-      or any place in state.app.gallery.places { is_twin(place, dropped.face) }
-  }
-
-  // That face is the only one that d may now drop and couldn't before.
-  claim every place in 0..litter_size {
-    state.droppable[place] == (old state).droppable[place]
-      or (last gallery_file.bring_back returned outcome
-        and outcome.1 == :added(place)
-        and state.droppable[place] == outcome.0.places[place])
-  }
-
-  // No litter changes. No star is added, and a face that's still in its place loses none.
-  claim state.app.at == old state.app.at
-  claim differ_only_in_kept_stars(old state.app.history, state.app.history)
-  claim every i, node in state.app.history {
-    every place in 0..litter_size {
-      node.generation.kept_stars[place]
-        == ((old state).app.history[i].generation.kept_stars[place]
-          and state.app.gallery.places[place] == (old state).app.gallery.places[place])
-    }
-  }
-
-  dropped = state.last_drop else return :no_drop
-  (now, keeping) = gallery_file.bring_back(dropped) catch e { return :gallery_failed(e) }
-  state.app.see_gallery(now)
-  if keeping is :added(place) {
-    state.last_drop = none
-    state.droppable[place] = now.places[place]
-  }
-
-  match keeping {
-    :added(place) if place == dropped.place => :brought_back(place)
-    :added(place) => :brought_back_elsewhere(place)
-    :already_at(place) if now.places[place]?.face == dropped.face => :already_kept(place)
-    :already_at(place) => :twin_is_kept(place)
-    :full => :no_room_to_return
   }
 }
