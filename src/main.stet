@@ -7,6 +7,7 @@ import screen_io { ScreenIo }
 import terminal
 import extra/term_ui as ui
 import ./app { App }
+import ./state { State }
 import ./view
 
 // Breeds cartoon faces that are drawn in punctuation.
@@ -20,7 +21,7 @@ Options is cli.Cli { seed as "--seed N" }
 const time_to_stop = 5s
 
 // Takes over the terminal, runs the view until it ends, and then puts the terminal back.
-fn run_on_screen(edit state: view.State) -> ui.Ending {
+fn run_on_screen(edit state: State) -> ui.Ending {
   (ending, received) = terminal.full_screen(time_to_stop, screen => with ScreenIo = screen.io() {
     // With the mouse left to the terminal, a face can be selected and copied.
     ui.run(
@@ -37,7 +38,7 @@ fn run_on_screen(edit state: view.State) -> ui.Ending {
 
 fn main() -> u8 {
   options = cli.read<Options>("faces") catch e { return cli.report(e) }
-  var state = view.State { app: App.new(options.seed else Random.bytes(8).load_le64(0)) }
+  var state = State { app: App.new(options.seed else Random.bytes(8).load_le64(0)) }
   ending = run_on_screen(edit state) catch e {
     return io.report(1, "faces: can't use the terminal: {e}")
   }

@@ -10,7 +10,8 @@ import ./gallery_file
 import ./likeness { takes_after }
 import ./notice { next_frame }
 import ./screens { grid_of, pictures_in_gallery, pictures_on, starred_numbers, status_of }
-import ./view { State }
+import ./state { State }
+import ./view
 
 pub data Player { state: State, session: ui.Session }
 
