@@ -57,11 +57,7 @@ pub fn Gallery.keep(edit self, face: Face) -> Keeping {
     @places[at]?.serial == @last_serial and @last_serial > old @last_serial
   }
 
-  if @places.find_where(place => is_twin(place, face)) is some(at) { return :already_at(at) }
-  at = @places.find_where(place => place is none) else return :full
-  @last_serial += 1
-  @places[at] = Keeper { face, serial: @last_serial }
-  :added(at)
+  @add(face, preferred: none)
 }
 
 // Empties the place, or returns false if it no longer holds the keeper that was seen there.
@@ -111,12 +107,16 @@ pub fn Gallery.bring_back(edit self, dropped: Dropped) -> Keeping {
     @places[at]?.serial == @last_serial and @last_serial > old @last_serial
   }
 
-  if @places.find_where(place => is_twin(place, dropped.face)) is some(at) {
-    return :already_at(at)
-  }
+  @add(dropped.face, preferred: dropped.place)
+}
 
-  if @places[dropped.place] is not none { return @keep(dropped.face) }
+// Adds a face that has no twin, in the preferred place if that's empty, or else in the lowest that
+// is.
+fn Gallery.add(edit self, face: Face, preferred: Slot?) -> Keeping {
+  if @places.find_where(place => is_twin(place, face)) is some(at) { return :already_at(at) }
+  lowest = @places.find_where(place => place is none) else return :full
+  at = if preferred is some(wanted) and @places[wanted] is none { wanted } else { lowest }
   @last_serial += 1
-  @places[dropped.place] = Keeper { face: dropped.face, serial: @last_serial }
-  :added(dropped.place)
+  @places[at] = Keeper { face, serial: @last_serial }
+  :added(at)
 }

@@ -45,52 +45,42 @@ fn read_file() -> List<u8> {
 // Returns the gallery as it is afterward, and what became of the face.
 pub fn keep(face: Face) -> (Gallery, Keeping) {
   // It only writes over a gallery that it has read, and leaves every face there in its place.
-  claim never uses files except [take_turn, load, store]
-  claim before store(was, now) {
+  claim never uses files except [take_turn, load, commit]
+  claim before commit(was, now) {
     last load returned stored and was == stored and every place in 0..litter_size {
       was.places[place] is none or now.places[place] == was.places[place]
     }
   }
 
   // The place that's reported holds that face, in the gallery that was stored.
-  claim if succeeds { last store(_, now) returned _ and now == result.0 }
+  claim if succeeds { last commit(_, now) returned _ and now == result.0 }
   claim if succeeds and result.1 is :added(at) { result.0.places[at]?.face == face }
   claim if succeeds and result.1 is :already_at(at) { is_twin(result.0.places[at], face) }
 
-  _lock = take_turn()
-  was = load()
-  var now = copy was
-  keeping = now.keep(face)
-  store(was, now)
-  (now, keeping)
+  update((edit gallery) => gallery.keep(face))
 }
 
 // Returns the gallery as it is afterward, and false if another run had already dropped that keeper.
 pub fn drop(place: Slot, seen: Keeper) -> (Gallery, Bool) {
   // It only writes over a gallery that it has read, and takes nothing but the keeper that was seen.
-  claim never uses files except [take_turn, load, store]
-  claim before store(was, now) {
+  claim never uses files except [take_turn, load, commit]
+  claim before commit(was, now) {
     last load returned stored and was == stored and every other in 0..litter_size {
       now.places[other]
         == if other == place and was.places[other] == seen { none } else { was.places[other] }
     }
   }
 
-  claim if succeeds { last store(_, now) returned _ and now == result.0 }
+  claim if succeeds { last commit(_, now) returned _ and now == result.0 }
 
-  _lock = take_turn()
-  was = load()
-  var now = copy was
-  is_dropped = now.drop(place, seen)
-  store(was, now)
-  (now, is_dropped)
+  update((edit gallery) => gallery.drop(place, seen))
 }
 
 // Returns the gallery as it is afterward, and what became of the face.
 pub fn bring_back(dropped: Dropped) -> (Gallery, Keeping) {
   // It only writes over a gallery that it has read, and leaves every face there in its place.
-  claim never uses files except [take_turn, load, store]
-  claim before store(was, now) {
+  claim never uses files except [take_turn, load, commit]
+  claim before commit(was, now) {
     last load returned stored and was == stored and every place in 0..litter_size {
       now.places[place] == was.places[place]
         or (was.places[place] is none and now.places[place]?.face == dropped.face)
@@ -98,7 +88,7 @@ pub fn bring_back(dropped: Dropped) -> (Gallery, Keeping) {
   }
 
   // The place that's reported holds that very face, in the gallery that was stored.
-  claim if succeeds { last store(_, now) returned _ and now == result.0 }
+  claim if succeeds { last commit(_, now) returned _ and now == result.0 }
   claim if succeeds and result.1 is :added(at) { result.0.places[at]?.face == dropped.face }
 
   // No other place has changed. It's the face's own if that was empty, and else the lowest empty
@@ -119,48 +109,57 @@ pub fn bring_back(dropped: Dropped) -> (Gallery, Keeping) {
   claim if succeeds and result.1 is :already_at(at) { is_twin(result.0.places[at], dropped.face) }
   claim if succeeds and result.1 is :full { not result.0.places.has(none) }
 
+  update((edit gallery) => gallery.bring_back(dropped))
+}
+
+// Applies a change to the stored gallery. Returns the gallery as it is afterward, and the change's
+// own result.
+fn update<T: Plain>(apply: fn(edit Gallery) -> T) -> (Gallery, T) {
   _lock = take_turn()
   was = load()
   var now = copy was
-  keeping = now.bring_back(dropped)
-  store(was, now)
-  (now, keeping)
+  outcome = apply(edit now)
+  commit(was, now)
+  (now, outcome)
 }
 
-// Where the file really is, or will be, past any links. The limits in package.stet keep those from
-// leading out of the working folder.
-fn real_path() -> Path {
-  file_details.resolve_link(path) catch e {
-    _ = load()  // If it can't be read either, say that, as g would.
-    fail Failure.not_stored(e.reason)
-  }
-}
-
-// Keeps every other run from changing the gallery, until the lock is dropped.
+// Keeps every other run from changing the gallery, until the lock is dropped. The limits in
+// package.stet keep any links from leading out of the working folder.
 fn take_turn() -> io.Lock {
-  claim never uses files except [io.lock, real_path]
+  claim never uses files except [io.lock, file_details.resolve_link, load]
 
-  // Check warns that it can't trace this folder. The runtime holds it to the limits.
-  folder = real_path().parent() else "."
+  file = file_details.resolve_link(path) catch e { fail diagnose_bad_link(e.reason) }
+
+  // Check can't trace this folder, so its over-limits warning here is expected. The runtime holds
+  // the folder to the limits.
+  folder = file.parent() else "."
   io.lock("{folder}/", max_wait) catch e { fail Failure.not_stored(e.reason) }
 }
 
-// Once this returns, `now` survives a power cut.
-fn store(was: Gallery, now: Gallery) {
-  claim if succeeds and now != was { last save(saved) returned _ and saved == now }
-  claim before save(saved) { saved == now or saved == was }
-  claim never uses files except [io.sync_parent, load, real_path, save]
+// A link that a save won't follow may or may not be one that a read will, and only trying tells
+// which. If it isn't, a change has to give the same reason that g does.
+fn diagnose_bad_link(reason: FsError) -> Failure {
+  _ = load() catch read_failure { return read_failure }
+  :not_stored(reason)
+}
+
+// Makes `now` survive a power cut, or else tries to put `was` back, and fails.
+fn commit(was: Gallery, now: Gallery) {
+  claim if succeeds and now != was { last write_file(saved) returned _ and saved == now }
+  claim before write_file(saved) { saved == now or saved == was }
+  claim never uses files except [io.sync_parent, file_details.resolve_link, load, write_file]
 
   // The run that saved this may have been killed just before its own sync.
   if now == was {
-    file = real_path()
-    return io.sync_parent(file) catch e { fail Failure.not_stored(e.reason) }
+    return io.sync_parent(file_details.resolve_link(path)) catch e {
+      fail Failure.not_stored(e.reason)
+    }
   }
 
-  save(now) catch e {
+  write_file(now) catch e {
     // A save can fail after the new file has taken the old one's place.
     if not is_stored(was) {
-      save(was) catch _ {}
+      write_file(was) catch _ {}
     }
 
     fail if is_stored(was) { Failure.not_stored(e.reason) } else { Failure.in_doubt(e.reason) }
@@ -171,7 +170,7 @@ fn is_stored(gallery: Gallery) -> Bool {
   (load() == gallery) catch _ { false }
 }
 
-fn save(gallery: Gallery) {
+fn write_file(gallery: Gallery) {
   claim before io.save(_, contents, durable) { durable and contents == encode(gallery) }
   claim if succeeds { io.save returned _ }
 
