@@ -5,15 +5,16 @@ import ./gallery { Gallery }
 import ./heredity { Mutation, has_trademark, stays_near, surprise_count, takes_after }
 import ./litter { Litter, Slot, are_strangers, litter_size }
 
-pub data Generation {
+// One litter, with the stars that choose the parents of any that are bred from it.
+pub data Nine {
   litter: Litter,
   is_favorite: [Bool; litter_size] = [false; litter_size],
   kept_stars: [Bool; litter_size] = [false; litter_size],  // for each place in the gallery
 }
 
-pub fn Generation.kept_count(self) -> Int { @kept_stars.count(is_starred => is_starred) }
+pub fn Nine.kept_star_count(self) -> Int { @kept_stars.count(is_starred => is_starred) }
 
-pub fn Generation.favorites(self) -> List<Face> {
+pub fn Nine.favorites(self) -> List<Face> {
   claim every slot in 0..litter_size { @is_favorite[slot] == result.has(@litter.faces[slot]) }
   claim every face in result { @litter.faces.has(face) }
   claim result.size <= litter_size
@@ -29,9 +30,9 @@ pub fn Generation.favorites(self) -> List<Face> {
   chosen
 }
 
-// A generation's place in the family tree. The links are positions in App's `history`.
+// A nine in the family tree. The links are positions in App's `history`.
 pub data Node {
-  generation: Generation,
+  nine: Nine,
   parent: Size? = none,     // the nine that it was bred from
   depth: Size = 0,          // how far it is from the first nine
   last_seen: Size? = none,  // which of the litters bred from it was on the screen last
@@ -71,16 +72,16 @@ pub type App {
   // No star waits at an empty place for the next face.
   claim every node in @history {
     every place in 0..litter_size {
-      if node.generation.kept_stars[place] { @gallery.places[place] is not none }
+      if node.nine.kept_stars[place] { @gallery.places[place] is not none }
     }
   }
 
   claim every method { keeps_litters(old @history, @history) }
 
-// Every litter is still there, in the same place and with the same nine faces.
+// Every litter is still there, at the same position and with the same nine faces.
 pub spec fn keeps_litters(before: [Node], after: [Node]) -> Bool {
   before.size <= after.size and every i, node in before {
-    after[i].generation.litter == node.generation.litter and after[i].parent == node.parent
+    after[i].nine.litter == node.nine.litter and after[i].parent == node.parent
   }
 }
 
@@ -99,11 +100,11 @@ pub fn App.new(seed: u64) -> App uses nothing {
   claim are_strangers(result.current().litter.faces)
 
   var rng = random.new(seed)
-  first = Generation { litter: litter.strangers(edit rng) }
-  App { history: [Node { generation: first }], rng }
+  first = Nine { litter: litter.strangers(edit rng) }
+  App { history: [Node { nine: first }], rng }
 }
 
-pub fn App.current(self) -> read Generation { @history[@at].generation }
+pub fn App.current(self) -> read Nine { @history[@at].nine }
 
 pub fn App.generation_number(self) -> Int { @history[@at].depth + 1 }
 
@@ -111,30 +112,27 @@ pub fn App.toggle_favorite(edit self, slot: Slot) {
   // Marking a face changes no face in any litter, and nothing about where a move goes.
   claim @at == old @at and @history.size == (old @history).size
   claim every i, node in @history {
-    node.generation.litter == (old @history)[i].generation.litter
+    node.nine.litter == (old @history)[i].nine.litter
       and node.last_seen == (old @history)[i].last_seen
-      and node.generation.kept_stars == (old @history)[i].generation.kept_stars
+      and node.nine.kept_stars == (old @history)[i].nine.kept_stars
   }
 
   // Just that one mark changes.
   claim every i, node in @history {
     every other in 0..litter_size {
-      (node.generation.is_favorite[other] != (old @history)[i].generation.is_favorite[other])
+      (node.nine.is_favorite[other] != (old @history)[i].nine.is_favorite[other])
         == (i == @at and other == slot)
     }
   }
 
-  edit marks = @history[@at].generation.is_favorite
+  edit marks = @history[@at].nine.is_favorite
   marks[slot] = not marks[slot]
 }
 
 // Nothing about any litter has changed, apart from which kept faces are starred for it.
 pub spec fn differ_only_in_kept_stars(before: [Node], after: [Node]) -> Bool {
   before.size == after.size and every i, node in before {
-    after[i] == Node {
-      ..node,
-      generation: Generation { ..node.generation, kept_stars: after[i].generation.kept_stars },
-    }
+    after[i] == Node { ..node, nine: Nine { ..node.nine, kept_stars: after[i].nine.kept_stars } }
   }
 }
 
@@ -147,13 +145,13 @@ pub fn App.toggle_kept(edit self, place: Slot) -> Bool {
   // Just that one star changes.
   claim every i, node in @history {
     every other in 0..litter_size {
-      (node.generation.kept_stars[other] != (old @history)[i].generation.kept_stars[other])
+      (node.nine.kept_stars[other] != (old @history)[i].nine.kept_stars[other])
         == (result and i == @at and other == place)
     }
   }
 
   if @gallery.places[place] is none { return false }
-  edit stars = @history[@at].generation.kept_stars
+  edit stars = @history[@at].nine.kept_stars
   stars[place] = not stars[place]
   true
 }
@@ -166,14 +164,14 @@ pub fn App.see_gallery(edit self, now: Gallery) {
   // In every nine, a star stays just if the very same keeper is still in its place.
   claim every i, node in @history {
     every place in 0..litter_size {
-      node.generation.kept_stars[place]
-        == ((old @history)[i].generation.kept_stars[place]
+      node.nine.kept_stars[place]
+        == ((old @history)[i].nine.kept_stars[place]
           and now.places[place] == (old @gallery).places[place])
     }
   }
 
   for edit node in @history {
-    node.generation.kept_stars = lasting_stars(node.generation.kept_stars, @gallery, now)
+    node.nine.kept_stars = lasting_stars(node.nine.kept_stars, @gallery, now)
   }
 
   @gallery = now
@@ -278,7 +276,7 @@ pub fn App.breed(edit self) -> Bool uses nothing {
   children = litter.breed(favorites, @mutation, edit @rng)
   (parent, born) = (@at, @history.size)
   depth = @history[parent].depth + 1
-  @history.push(Node { generation: Generation { litter: children }, parent, depth })
+  @history.push(Node { nine: Nine { litter: children }, parent, depth })
   @history[parent].last_seen = born
   @at = born
   true
@@ -339,7 +337,7 @@ pub fn App.go(edit self, move: Move) -> Bool {
   claim if not result { identical(self, old self) }
 
   // The litter is shown with the faces and marks that it was left with.
-  claim @current() == (old @history)[@at].generation
+  claim @current() == (old @history)[@at].nine
 
   // Moving changes no face, mark or setting, and not the numbers that later litters are bred by.
   claim @history.size == (old @history).size and only_notes_visit(old @history, @history, @at)

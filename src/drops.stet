@@ -91,8 +91,8 @@ pub fn Drops.take_back(edit self, edit app: App) -> Message {
   claim differ_only_in_kept_stars(old app.history, app.history)
   claim every i, node in app.history {
     every place in 0..litter_size {
-      node.generation.kept_stars[place]
-        == ((old app).history[i].generation.kept_stars[place]
+      node.nine.kept_stars[place]
+        == ((old app).history[i].nine.kept_stars[place]
           and app.gallery.places[place] == (old app).gallery.places[place])
     }
   }

@@ -47,11 +47,11 @@ test "a stray Space among the grandparents loses neither children nor grandchild
 
 test "a lone litter has no number, and [ and ] say that there's no other" {
   var player = Player(seed: 7)
-  (keys, place) = each(("", "Gen 1"), ("27 ", "Gen 2"))
+  (keys, whereabouts) = each(("", "Gen 1"), ("27 ", "Gen 2"))
   faces = grid_of(player.press(keys))
   player.expect_refusal("[", "no older litter")
   player.expect_refusal("]", "no newer litter")
-  player.expect_at("", faces, place)
+  player.expect_at("", faces, whereabouts)
 }
 
 test "a walk around a family with three litters from the first nine" {

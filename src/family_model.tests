@@ -50,7 +50,7 @@ fn Family.step_aside(edit self, by: Int) {
   @enter(number)
 }
 
-fn Family.place(self) -> Text {
+fn Family.whereabouts(self) -> Text {
   count = @here().stars.size
   @generation() + if count > 0 { "  +{count} kept" } else { "" }
 }
@@ -155,7 +155,7 @@ fn take_step(edit player: Player, edit family: Family, step: Step) {
     }
   }
 
-  player.expect_at("", family.here().grid, family.place())
+  player.expect_at("", family.here().grid, family.whereabouts())
 }
 
 test "whatever is pressed, each litter can be reached, and looks as it was left" (
@@ -181,7 +181,7 @@ test "whatever is pressed, each litter can be reached, and looks as it was left"
     }
 
     family.path = path
-    player.expect_at(keys, seen.grid, family.place())
+    player.expect_at(keys, seen.grid, family.whereabouts())
     player.visit_gallery("", family)
   }
 }

@@ -1,6 +1,6 @@
-// Paints a generation or the gallery as three rows of three, spread over all the room there is.
+// Paints a nine or the gallery as three rows of three, spread over all the room there is.
 import extra/tui { Frame, Style }
-import ./app { Generation }
+import ./app { Nine }
 import ./face { Face, style_count }
 import ./gallery { Gallery }
 import ./litter { Slot, litter_size }
@@ -30,9 +30,9 @@ pub fn portrait_height(rows: Int) -> Height {
   if rows >= 3 * Height.tall.rows + 2 { :tall } else { :short }
 }
 
-pub fn paint(edit frame: Frame, generation: Generation, blinker: Slot?) {
-  faces = generation.litter.faces.map(face => some(face))
-  paint_cells(edit frame, faces, generation.is_favorite, blinker)
+pub fn paint(edit frame: Frame, nine: Nine, blinker: Slot?) {
+  faces = nine.litter.faces.map(face => some(face))
+  paint_cells(edit frame, faces, nine.is_favorite, blinker)
 }
 
 pub fn paint_gallery(

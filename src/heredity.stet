@@ -87,19 +87,19 @@ pub fn child(
   claim surprise_count(result, favorites) <= 3 and stays_near(result, favorites, mutation.reach)
   claim every sibling in siblings { sibling.styles != result.styles }
 
-  kept = trademark(favorites, lead, edit rng)
+  trademark = choose_trademark(favorites, lead, edit rng)
   for _ in 0..max_tries {
     mate = choose_mate(favorites, lead, edit rng)
-    crossed = cross(favorites[lead], favorites[mate], kept, mutation, edit rng)
+    crossed = cross(favorites[lead], favorites[mate], trademark, mutation, edit rng)
     if siblings.all(sibling => sibling.styles != crossed.styles) { return crossed }
   }
 
-  set_apart(favorites[lead], kept, siblings, edit rng)
+  set_apart(favorites[lead], trademark, siblings, edit rng)
 }
 
-// Picks a feature that the child is sure to get from its lead parent. It's one that no other
-// favorite has, if there is one, so that the parent adds something that the rest couldn't.
-fn trademark(favorites: [Face], lead: Size, edit rng: Rng) -> Gene {
+// A trademark is a feature that the child is sure to get from its lead parent. It's one that no
+// other favorite has, if there is one, so that the parent adds something that the rest couldn't.
+fn choose_trademark(favorites: [Face], lead: Size, edit rng: Rng) -> Gene {
   require lead < favorites.size
   claim every gene in 0..feature_count {
     if is_unique(favorites, favorites[lead], gene) { is_unique(favorites, favorites[lead], result) }
@@ -137,8 +137,8 @@ spec fn is_within(reach: Int, styles: [Style; feature_count], lead: Face, mate: 
   }
 }
 
-fn cross(lead: Face, mate: Face, kept: Gene, mutation: Mutation, edit rng: Rng) -> Face {
-  claim takes_after(result, lead) and result.styles[kept] == lead.styles[kept]
+fn cross(lead: Face, mate: Face, trademark: Gene, mutation: Mutation, edit rng: Rng) -> Face {
+  claim takes_after(result, lead) and result.styles[trademark] == lead.styles[trademark]
   claim count_strays(result.styles, lead, mate) <= 3
   claim is_within(mutation.reach, result.styles, lead, mate)
 
@@ -147,11 +147,11 @@ fn cross(lead: Face, mate: Face, kept: Gene, mutation: Mutation, edit rng: Rng) 
 
   var styles = lead.styles
   for i in 0..features_from_mate {
-    invariant styles[kept] == lead.styles[kept] and count_strays(styles, lead, lead) <= i
+    invariant styles[trademark] == lead.styles[trademark] and count_strays(styles, lead, lead) <= i
     invariant count_strays(styles, lead, mate) <= min(i, max_surprises)
     invariant is_within(mutation.reach, styles, lead, mate)
 
-    gene = (kept + offsets[i]) % feature_count
+    gene = (trademark + offsets[i]) % feature_count
     styles[gene] = mate.styles[gene]
     if i < max_surprises and rng.below(100) < mutation.percent {
       styles[gene] = mutated(styles[gene], mutation.reach, edit rng)
@@ -187,28 +187,28 @@ fn blend(a: Notch, b: Notch, edit rng: Rng) -> Notch {
 
 // Moves one of the parent's features to a neighboring style, or two if one won't do, so that it's
 // unlike every sibling. That's within the reach of even the tamest setting.
-fn set_apart(parent: Face, kept: Gene, siblings: [Face], edit rng: Rng) -> Face {
+fn set_apart(parent: Face, trademark: Gene, siblings: [Face], edit rng: Rng) -> Face {
   require siblings.size <= max_siblings
-  claim takes_after(result, parent) and result.styles[kept] == parent.styles[kept]
+  claim takes_after(result, parent) and result.styles[trademark] == parent.styles[trademark]
   claim count_strays(result.styles, parent, parent) <= 2
   claim is_within(1, result.styles, parent, parent)
   claim every sibling in siblings { sibling.styles != result.styles }
 
   neighbors = neighboring_styles(parent, edit rng)
   taken = siblings.map(sibling => sibling.styles)
-  var unused = nudges.filter(nudge => not taken.has(nudged(parent, neighbors, kept, nudge)))
+  var unused = nudges.filter(nudge => not taken.has(nudged(parent, neighbors, trademark, nudge)))
   prove not unused.is_empty() by {
     if unused.is_empty() {
-      pigeonhole(nudges, nudge => nudged(parent, neighbors, kept, nudge), taken)
+      pigeonhole(nudges, nudge => nudged(parent, neighbors, trademark, nudge), taken)
     }
   }
 
   rng.shuffle(edit unused)  // This breaks the tie between those that move as many features.
   smallest = unused.min_by(nudge => nudge.0 != nudge.1) else panic("no nudge is left")
-  Face { ..parent, styles: nudged(parent, neighbors, kept, smallest) }
+  Face { ..parent, styles: nudged(parent, neighbors, trademark, smallest) }
 }
 
-// Two features to move, or the same one twice, counted from the one that's kept.
+// Two features to move, or the same one twice, counted from the trademark.
 type Nudge = (Offset, Offset)
 
 // Each gives a different face, and there are more of them than a child has siblings.
@@ -217,10 +217,10 @@ const nudges: List<Nudge> = [(1, 1), (2, 2), (3, 3), (4, 4), (5, 5), (6, 6), (7,
 fn nudged(
   parent: Face,
   neighbors: [Style; feature_count],
-  kept: Gene,
+  trademark: Gene,
   nudge: Nudge,
 ) -> [Style; feature_count] {
-  (first, second) = ((kept + nudge.0) % feature_count, (kept + nudge.1) % feature_count)
+  (first, second) = ((trademark + nudge.0) % feature_count, (trademark + nudge.1) % feature_count)
   var styles = parent.styles
   styles[first] = neighbors[first]
   styles[second] = neighbors[second]

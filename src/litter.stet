@@ -31,7 +31,7 @@ pub spec fn are_strangers(faces: [Face]) -> Bool {
   }
 }
 
-// Returns a first generation.
+// Returns the first nine faces.
 pub fn strangers(edit rng: Rng) -> Litter {
   claim are_strangers(result.faces)
 
@@ -60,7 +60,7 @@ pub fn strangers(edit rng: Rng) -> Litter {
   Litter { faces }
 }
 
-// Returns the next generation. The favorites take turns to be a child's lead parent.
+// Returns a new litter. The favorites take turns to be a child's lead parent.
 pub fn breed(favorites: [Face], mutation: Mutation, edit rng: Rng) -> Litter {
   require 1 <= favorites.size <= litter_size
   claim never panics

@@ -82,10 +82,10 @@ pub fn places_with(faces: [Face]) -> List<Face?> { List.filled_by(9, place => fa
 pub const no_drop = "There's no drop to take back."
 pub const open_again = "Not dropped: that face is new. Open the gallery again."
 
-// Types the keys, and expects these faces and marks, at this place in the family.
-pub fn Player.expect_at(edit self, keys: Str, grid: Str, place: Str) {
+// Types the keys, and expects these faces and marks, and these whereabouts on the status line.
+pub fn Player.expect_at(edit self, keys: Str, grid: Str, whereabouts: Str) {
   screen = @press_and_dismiss(keys)
-  expect grid_of(screen) == grid and status_of(screen).starts_with(" {place}  ")
+  expect grid_of(screen) == grid and status_of(screen).starts_with(" {whereabouts}  ")
 }
 
 // Types a key, and expects it to change nothing, and say this.

@@ -24,7 +24,7 @@ pub fn keys(app: App, screen: Screen, columns: Int) -> Text {
 const last_hints = "? help  q quit"
 
 fn keys_on_nine(app: App) -> List<List<Text>> {
-  (here, mutation) = (place(app, :nine), app.mutation.name)
+  (here, mutation) = (whereabouts(app, :nine), app.mutation.name)
   moves = moves_to_tell_of(app, :nine)
   hints = hints_for([Move.back] + moves)
   one_hint = keys_for([Move.back] + moves) + " move"
@@ -42,7 +42,7 @@ fn keys_on_nine(app: App) -> List<List<Text>> {
 }
 
 fn keys_in_gallery(app: App) -> List<List<Text>> {
-  (here, mutation) = (place(app, :gallery), app.mutation.name)
+  (here, mutation) = (whereabouts(app, :gallery), app.mutation.name)
   [
     [here, "1-9 pick", "space breed", "-/+ {mutation}", "d drop", "s save", "g back", last_hints],
     [here, "1-9 pick", "space breed", "-/+ {mutation}", "d drop", "g back", "? help"],
@@ -52,35 +52,35 @@ fn keys_in_gallery(app: App) -> List<List<Text>> {
   ]
 }
 
-// A message in place of most of the keys.
+// A message instead of most of the keys.
 pub fn notice(app: App, screen: Screen, message: Str, columns: Int) -> Text {
-  (here, mutation) = (place(app, screen), app.mutation.name)
+  (here, mutation) = (whereabouts(app, screen), app.mutation.name)
   moves = moves_to_tell_of(app, screen)
   fit(columns, [
     [here, message, "-/+ {mutation}", hints_for(moves)],
     [here, message, mutation, keys_for(moves)],
-    [kept(app), message, keys_for(moves)],
+    [kept_stars(app), message, keys_for(moves)],
   ])
 }
 
 // This tells of no move, since those keys only cancel it.
 pub fn prompt(app: App, waiting: Prompt, columns: Int) -> Text {
-  fit(columns, [[kept(app), waiting.text]])
+  fit(columns, [[kept_stars(app), waiting.text]])
 }
 
 // Says which nine these are, or which the gallery was opened from, and counts their kept parents.
-fn place(app: App, screen: Screen) -> Text {
+fn whereabouts(app: App, screen: Screen) -> Text {
   generation = "Gen {app.generation_number()}"
   (number, count) = app.birth_order()
   joined([
     if screen is :gallery { "Gallery" } else { "" },
     if count == 1 { generation } else { "{generation} ({number}/{count})" },
-    kept(app),
+    kept_stars(app),
   ])
 }
 
-fn kept(app: App) -> Text {
-  count = app.current().kept_count()
+fn kept_stars(app: App) -> Text {
+  count = app.current().kept_star_count()
   if count == 0 { "" } else { "+{count} kept" }
 }
 
