@@ -1,7 +1,7 @@
 // The program's state, and what the user can do to it. This module knows nothing about the screen.
 import random { Rng }
 import ./face { Face }
-import ./gallery { Gallery }
+import ./gallery { Gallery, Place, place_count }
 import ./heredity { Mutation, has_trademark, stays_near, surprise_count, takes_after }
 import ./litter { Litter, Slot, are_strangers, litter_size }
 
@@ -9,7 +9,7 @@ import ./litter { Litter, Slot, are_strangers, litter_size }
 pub data Nine {
   litter: Litter,
   is_favorite: [Bool; litter_size] = [false; litter_size],
-  kept_stars: [Bool; litter_size] = [false; litter_size],  // for each place in the gallery
+  kept_stars: [Bool; place_count] = [false; place_count],
 }
 
 pub fn Nine.kept_star_count(self) -> Int { @kept_stars.count(is_starred => is_starred) }
@@ -71,7 +71,7 @@ pub type App {
 
   // No star waits at an empty place for the next face.
   claim every node in @history {
-    every place in 0..litter_size {
+    every place in 0..place_count {
       if node.nine.kept_stars[place] { @gallery.places[place] is not none }
     }
   }
@@ -137,14 +137,14 @@ pub spec fn differ_only_in_kept_stars(before: [Node], after: [Node]) -> Bool {
 }
 
 // Stars or unstars a kept face for the current nine. Returns false if that place is empty.
-pub fn App.toggle_kept(edit self, place: Slot) -> Bool {
+pub fn App.toggle_kept(edit self, place: Place) -> Bool {
   claim result == (@gallery.places[place] is not none)
   claim identical(self, App { ..old self, history: @history })
   claim differ_only_in_kept_stars(old @history, @history)
 
   // Just that one star changes.
   claim every i, node in @history {
-    every other in 0..litter_size {
+    every other in 0..place_count {
       (node.nine.kept_stars[other] != (old @history)[i].nine.kept_stars[other])
         == (result and i == @at and other == place)
     }
@@ -163,7 +163,7 @@ pub fn App.see_gallery(edit self, now: Gallery) {
 
   // In every nine, a star stays just if the very same keeper is still in its place.
   claim every i, node in @history {
-    every place in 0..litter_size {
+    every place in 0..place_count {
       node.nine.kept_stars[place]
         == ((old @history)[i].nine.kept_stars[place]
           and now.places[place] == (old @gallery).places[place])
@@ -177,8 +177,8 @@ pub fn App.see_gallery(edit self, now: Gallery) {
   @gallery = now
 }
 
-fn lasting_stars(stars: [Bool; litter_size], was: Gallery, now: Gallery) -> [Bool; litter_size] {
-  claim every place in 0..litter_size {
+fn lasting_stars(stars: [Bool; place_count], was: Gallery, now: Gallery) -> [Bool; place_count] {
+  claim every place in 0..place_count {
     result[place] == (stars[place] and now.places[place] == was.places[place])
   }
 
@@ -191,7 +191,7 @@ fn lasting_stars(stars: [Bool; litter_size], was: Gallery, now: Gallery) -> [Boo
 }
 
 // The face that's starred for the current nine at this place in the gallery, if there is one.
-pub spec fn App.starred_keeper(self, place: Slot) -> Face? {
+pub spec fn App.starred_keeper(self, place: Place) -> Face? {
   if @current().kept_stars[place] { @gallery.places[place]?.face } else { none }
 }
 
@@ -200,7 +200,7 @@ pub fn App.parents(self) -> List<Face> {
   // Each starred face is there. A kept one may give way to one with the same eight features.
   spec own = @current().favorites()
   claim own.size <= result.size and result[..own.size] == own
-  claim every place in 0..litter_size {
+  claim every place in 0..place_count {
     if @starred_keeper(place) is some(kept) {
       any parent in result { parent.styles == kept.styles }
     }

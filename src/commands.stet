@@ -2,9 +2,11 @@
 // it has one.
 import ./album
 import ./app { App, Move }
+import ./gallery { Place, place_count }
 import ./gallery_file
+import ./grid { Cell }
 import ./layout { TerminalSize }
-import ./litter { Slot, litter_size }
+import ./litter { Slot }
 import ./message { Message }
 import ./portrait
 import ./state { State }
@@ -13,14 +15,14 @@ pub fn go(edit app: App, move: Move) -> Message? {
   if app.go(move) { none } else { :nowhere_to_go(move) }
 }
 
-pub fn star_kept_face(edit app: App, place: Slot) -> Message? {
+pub fn star_kept_face(edit app: App, place: Place) -> Message? {
   if app.toggle_kept(place) { none } else { :empty_place(place) }
 }
 
 pub fn breed(edit state: State) -> Message? {
   // The parents are those that were starred on the screen, whatever other runs have done since.
   claim before App.breed(app) {
-    app.current() == (old state).app.current() and every place in 0..litter_size {
+    app.current() == (old state).app.current() and every place in 0..place_count {
       app.starred_keeper(place) == (old state).app.starred_keeper(place)
     }
   }
@@ -56,12 +58,12 @@ pub fn open_gallery(edit state: State) -> Message? {
 }
 
 // The face is saved at the height that it has on the screen, and with its eyes open.
-pub fn save(state: State, slot: Slot, size: TerminalSize) -> Message {
-  claim album.save.calls.size == Int(state.face_at(slot) is not none)
+pub fn save(state: State, cell: Cell, size: TerminalSize) -> Message {
+  claim album.save.calls.size == Int(state.face_at(cell) is not none)
 
-  face = state.face_at(slot) else return :empty_place(slot)
+  face = state.face_at(cell) else return :empty_place(cell)
   name = album.save(portrait.lines(face, size.portrait_height())) catch e { return :not_saved(e) }
-  :saved(slot, name)
+  :saved(cell, name)
 }
 
 pub fn keep(edit app: App, slot: Slot) -> Message {

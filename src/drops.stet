@@ -1,16 +1,15 @@
 // What d may drop, and what u remembers. Both last only for this run.
 import unix { Terminal }
 import ./app { App, differ_only_in_kept_stars }
-import ./gallery { Dropped, Gallery, Keeper, is_twin }
+import ./gallery { Dropped, Gallery, Keeper, Place, is_twin, place_count }
 import ./gallery_file
 import ./layout { TerminalSize }
-import ./litter { Slot, litter_size }
 import ./message { Message }
 
 pub type Drops {
   // The gallery as it was last opened, and what u has brought back since. The screen may have newer
   // faces, which nobody need have seen, so d only drops these.
-  pub readonly droppable: [Keeper?; litter_size] = [none; litter_size],
+  pub readonly droppable: [Keeper?; place_count] = [none; place_count],
   pub readonly latest: Dropped? = none,  // what u would bring back
 }
 
@@ -19,7 +18,7 @@ pub fn Drops.new() -> Drops { Drops {} }
 pub fn Drops.note_opening(edit self, opened: Gallery) { @droppable = opened.places }
 
 // Drops the face that's shown in this place, unless a rule forbids it, and remembers it for u.
-pub fn Drops.drop(edit self, edit app: App, place: Slot, size: TerminalSize) -> Message {
+pub fn Drops.drop(edit self, edit app: App, place: Place, size: TerminalSize) -> Message {
   // It never asks while no face is shown, or for one that came after the gallery was opened.
   claim before gallery_file.drop(at, seen) { size.fits_faces() and (old @droppable)[at] == seen }
 
@@ -79,7 +78,7 @@ pub fn Drops.take_back(edit self, edit app: App) -> Message {
   }
 
   // That face is the only one that d may now drop and couldn't before.
-  claim every place in 0..litter_size {
+  claim every place in 0..place_count {
     @droppable[place] == (old @droppable)[place]
       or (last gallery_file.bring_back returned outcome
         and outcome.1 == :added(place)
@@ -90,7 +89,7 @@ pub fn Drops.take_back(edit self, edit app: App) -> Message {
   claim app.at == old app.at
   claim differ_only_in_kept_stars(old app.history, app.history)
   claim every i, node in app.history {
-    every place in 0..litter_size {
+    every place in 0..place_count {
       node.nine.kept_stars[place]
         == ((old app).history[i].nine.kept_stars[place]
           and app.gallery.places[place] == (old app).gallery.places[place])

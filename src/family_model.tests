@@ -2,6 +2,7 @@
 import system { FakeDisk }
 import unix { FakeTerminal }
 import ./face { Face }
+import ./gallery { Place }
 import ./litter { Slot }
 import ./player { Player }
 import ./screens { grid_of, pictures_in_gallery, pictures_on, starred_in_grid, starred_numbers }
@@ -18,19 +19,19 @@ type Step =
   | newer
   | wilder
   | keep(Slot)
-  | star(Slot)
-  | drop(Slot)
+  | star(Place)
+  | drop(Place)
   | take_back
 
 // What a player would write down about nine faces. Litters are counted from 1.
-type Seen { grid: Text, litters: Int = 0, last_seen: Int = 0, stars: List<Slot> = [] }
+type Seen { grid: Text, litters: Int = 0, last_seen: Int = 0, stars: List<Place> = [] }
 
 // A model of the family. A litter's path is its ancestors' numbers and then its own.
 type Family {
   seen: Map<List<Int>, Seen>,
   path: List<Int> = [],
   kept: [Face?; 9] = [none; 9],
-  last_drop: (Slot, Face)? = none,
+  last_drop: (Place, Face)? = none,
 }
 
 fn Family.at(self, path: [Int]) -> edit Seen { @seen.get(path) else panic("nobody is at {path}") }
@@ -66,7 +67,7 @@ fn Family.keep(edit self, face: Face) {
   @kept[@kept.find_where(other => other is none) else return] = face
 }
 
-fn Family.star(edit self, place: Slot) {
+fn Family.star(edit self, place: Place) {
   edit stars = @at(copy @path).stars
   if stars.has(place) {
     stars.retain(other => other != place)
@@ -75,7 +76,7 @@ fn Family.star(edit self, place: Slot) {
   }
 }
 
-fn Family.drop(edit self, place: Slot) {
+fn Family.drop(edit self, place: Place) {
   @last_drop = (place, @kept[place] else return)
   @kept[place] = none
   for path in @seen.keys() { @at(path).stars.retain(other => other != place) }

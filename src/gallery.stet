@@ -1,17 +1,21 @@
 // Nine numbered places for faces that outlast their litters. Nothing here knows how they're stored.
 import bytes { Bytes }
 import ./face { Face }
-import ./litter { Slot, litter_size }
+
+pub const place_count = 9
+
+// A place in the gallery. The user's keys count from 1, and this from 0.
+pub type Place = Int where 0 <= it < place_count
 
 // `serial` tells this keep from every other, even one of the same face in the same place.
 pub data Keeper { face: Face, serial: Int }
 
 pub type Gallery {
-  pub readonly places: [Keeper?; litter_size] = [none; litter_size],
+  pub readonly places: [Keeper?; place_count] = [none; place_count],
   last_serial: Int = 0,
 }
   // No two kept faces have the same eight features.
-  claim every i in 0..litter_size {
+  claim every i in 0..place_count {
     every j in 0..i {
       not (@places[i] is some(keeper) and is_twin(@places[j], keeper.face))
     }
@@ -31,13 +35,13 @@ pub fn is_twin(place: Keeper?, face: Face) -> Bool {
 }
 
 // Every place but this one holds just what it did.
-pub spec fn differs_only_at(before: Gallery, after: Gallery, place: Slot) -> Bool {
-  every other in 0..litter_size {
+pub spec fn differs_only_at(before: Gallery, after: Gallery, place: Place) -> Bool {
+  every other in 0..place_count {
     other == place or after.places[other] == before.places[other]
   }
 }
 
-pub type Keeping = added(Slot) | already_at(Slot) | full
+pub type Keeping = added(Place) | already_at(Place) | full
 
 // Copies the face into the lowest empty place, unless one like it is kept already.
 pub fn Gallery.keep(edit self, face: Face) -> Keeping {
@@ -61,7 +65,7 @@ pub fn Gallery.keep(edit self, face: Face) -> Keeping {
 }
 
 // Empties the place, or returns false if it no longer holds the keeper that was seen there.
-pub fn Gallery.drop(edit self, place: Slot, seen: Keeper) -> Bool {
+pub fn Gallery.drop(edit self, place: Place, seen: Keeper) -> Bool {
   claim result == ((old @places)[place] == seen)
   claim if result {
     @places[place] is none and differs_only_at(old self, self, place)
@@ -77,7 +81,7 @@ pub fn Gallery.drop(edit self, place: Slot, seen: Keeper) -> Bool {
 }
 
 // A face that was dropped, and the place that it had.
-pub data Dropped { face: Face, place: Slot }
+pub data Dropped { face: Face, place: Place }
 
 // Puts the face back in its own place if that's empty, and otherwise keeps it as any other.
 pub fn Gallery.bring_back(edit self, dropped: Dropped) -> Keeping {
@@ -112,7 +116,7 @@ pub fn Gallery.bring_back(edit self, dropped: Dropped) -> Keeping {
 
 // Adds a face that has no twin, in the preferred place if that's empty, or else in the lowest that
 // is.
-fn Gallery.add(edit self, face: Face, preferred: Slot?) -> Keeping {
+fn Gallery.add(edit self, face: Face, preferred: Place?) -> Keeping {
   if @places.find_where(place => is_twin(place, face)) is some(at) { return :already_at(at) }
   lowest = @places.find_where(place => place is none) else return :full
   at = if preferred is some(wanted) and @places[wanted] is none { wanted } else { lowest }

@@ -31,7 +31,7 @@ test "a drop that comes late leaves the next keep alone, even of the same face" 
 }
 
 // Drops the face in that place, and returns what it takes to bring it back.
-fn Gallery.drop_at(edit self, place: Slot) -> Dropped {
+fn Gallery.drop_at(edit self, place: Place) -> Dropped {
   seen = keeper_at(self, place)
   expect @drop(place, seen)
   Dropped { face: seen.face, place }

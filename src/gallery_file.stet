@@ -7,8 +7,7 @@ import file_details
 import io
 import system { FsError }
 import ./face { Face }
-import ./gallery { Dropped, Gallery, Keeper, Keeping, differs_only_at, is_twin }
-import ./litter { Slot, litter_size }
+import ./gallery { Dropped, Gallery, Keeper, Keeping, Place, differs_only_at, is_twin, place_count }
 
 const path: Path = "./kept-faces.dat"
 
@@ -47,7 +46,7 @@ pub fn keep(face: Face) -> (Gallery, Keeping) {
   // It only writes over a gallery that it has read, and leaves every face there in its place.
   claim never uses files except [take_turn, load, commit]
   claim before commit(was, now) {
-    last load returned stored and was == stored and every place in 0..litter_size {
+    last load returned stored and was == stored and every place in 0..place_count {
       was.places[place] is none or now.places[place] == was.places[place]
     }
   }
@@ -61,11 +60,11 @@ pub fn keep(face: Face) -> (Gallery, Keeping) {
 }
 
 // Returns the gallery as it is afterward, and false if another run had already dropped that keeper.
-pub fn drop(place: Slot, seen: Keeper) -> (Gallery, Bool) {
+pub fn drop(place: Place, seen: Keeper) -> (Gallery, Bool) {
   // It only writes over a gallery that it has read, and takes nothing but the keeper that was seen.
   claim never uses files except [take_turn, load, commit]
   claim before commit(was, now) {
-    last load returned stored and was == stored and every other in 0..litter_size {
+    last load returned stored and was == stored and every other in 0..place_count {
       now.places[other]
         == if other == place and was.places[other] == seen { none } else { was.places[other] }
     }
@@ -81,7 +80,7 @@ pub fn bring_back(dropped: Dropped) -> (Gallery, Keeping) {
   // It only writes over a gallery that it has read, and leaves every face there in its place.
   claim never uses files except [take_turn, load, commit]
   claim before commit(was, now) {
-    last load returned stored and was == stored and every place in 0..litter_size {
+    last load returned stored and was == stored and every place in 0..place_count {
       now.places[place] == was.places[place]
         or (was.places[place] is none and now.places[place]?.face == dropped.face)
     }

@@ -25,7 +25,7 @@ test "any face is found again after a power cut, in the one file that's left" (f
   expect keeper_at(load(), 0).face == face and io.list_names(".") == ["kept-faces.dat"]
 }
 
-test "any face that's brought back is found again after a power cut" (face: Face, place: Slot) {
+test "any face that's brought back is found again after a power cut" (face: Face, place: Place) {
   expect bring_back(Dropped { face, place }).1 == :added(place)
   Disk.restart(each(0..4))
   expect keeper_at(load(), place).face == face and io.list_names(".") == ["kept-faces.dat"]

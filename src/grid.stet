@@ -2,9 +2,13 @@
 import extra/tui { Frame, Style }
 import ./app { Nine }
 import ./face { Face, style_count }
-import ./gallery { Gallery }
-import ./litter { Slot, litter_size }
+import ./gallery { Gallery, place_count }
 import ./portrait { Height }
+
+pub const cell_count = 9
+
+// A part of the grid. It shows the litter's slot, or the gallery's place, that has the same number.
+pub type Cell = Int where 0 <= it < cell_count
 
 // Each cell needs a column on either side of its portrait for a favorite's bars.
 pub const min_columns = 3 * (portrait.columns + 2) + 2
@@ -30,7 +34,7 @@ pub fn portrait_height(rows: Int) -> Height {
   if rows >= 3 * Height.tall.rows + 2 { :tall } else { :short }
 }
 
-pub fn paint(edit frame: Frame, nine: Nine, blinker: Slot?) {
+pub fn paint(edit frame: Frame, nine: Nine, blinker: Cell?) {
   faces = nine.litter.faces.map(face => some(face))
   paint_cells(edit frame, faces, nine.is_favorite, blinker)
 }
@@ -38,30 +42,30 @@ pub fn paint(edit frame: Frame, nine: Nine, blinker: Slot?) {
 pub fn paint_gallery(
   edit frame: Frame,
   gallery: Gallery,
-  stars: [Bool; litter_size],
-  blinker: Slot?,
+  stars: [Bool; place_count],
+  blinker: Cell?,
 ) {
   faces = gallery.places.map(place => place?.face)
   paint_cells(edit frame, faces, stars, blinker)
 }
 
-fn paint_cells(edit frame: Frame, faces: [Face?], stars: [Bool; litter_size], blinker: Slot?) {
+fn paint_cells(edit frame: Frame, faces: [Face?], stars: [Bool; cell_count], blinker: Cell?) {
   // The lines between the rows are given up before any of a face is.
   row_gap = if frame.rows >= min_rows + 2 { 1 } else { 0 }
   paint_rules(edit frame, row_gap)
-  for slot in 0..litter_size {
-    across = third(frame.columns, 1, slot % 3)
-    down = third(frame.rows, row_gap, slot / 3)
-    is_favorite = stars[slot]
-    if faces[slot] is some(face) {
+  for cell in 0..cell_count {
+    across = third(frame.columns, 1, cell % 3)
+    down = third(frame.rows, row_gap, cell / 3)
+    is_favorite = stars[cell]
+    if faces[cell] is some(face) {
       style = Style { color: :numbered(hair_colors[face.style(:hair)]), bold: is_favorite }
-      lines = portrait.lines(face, portrait_height(frame.rows), is_blinking: blinker == slot)
+      lines = portrait.lines(face, portrait_height(frame.rows), is_blinking: blinker == cell)
       paint_centered(edit frame, across, down, lines, style)
     } else {
       paint_centered(edit frame, across, down, ["empty"], rule_style)
     }
 
-    paint_marks(edit frame, across, down, slot, is_favorite)
+    paint_marks(edit frame, across, down, cell, is_favorite)
   }
 }
 
@@ -86,14 +90,14 @@ fn paint_centered(edit frame: Frame, across: Span, down: Span, lines: [Text], st
 }
 
 // A favorite has a star and bars, so that it stands out without color too.
-fn paint_marks(edit frame: Frame, across: Span, down: Span, slot: Slot, is_favorite: Bool) {
+fn paint_marks(edit frame: Frame, across: Span, down: Span, cell: Cell, is_favorite: Bool) {
   if not is_favorite {
-    return frame.put(across.start, down.start, " {slot + 1} ", Style {})
+    return frame.put(across.start, down.start, " {cell + 1} ", Style {})
   }
 
   end = across.start + across.size
   badge = Style { ..favorite_style, reverse: true }
-  frame.put(across.start, down.start, " {slot + 1} ", badge)
+  frame.put(across.start, down.start, " {cell + 1} ", badge)
   frame.put(end - 3, down.start, " ★ ", badge)
   for row in down.start + 1..down.start + down.size {
     frame.put(across.start, row, "▌", favorite_style)

@@ -5,8 +5,8 @@ import ./album
 import ./app { keeps_litters }
 import ./commands
 import ./gallery_file
+import ./grid { Cell, cell_count }
 import ./layout { TerminalSize }
-import ./litter { Slot, litter_size }
 import ./message { Message }
 import ./portrait
 import ./state { State }
@@ -24,13 +24,13 @@ pub fn handle_event(edit state: State, event: Event, size: TerminalSize) -> Bool
   }
 }
 
-fn slot_for(key: Key) -> Slot? {
-  claim every slot in 0..litter_size {
-    (result == slot) == (key is :char(digit) and Int(digit) == Int('1') + slot)
+fn cell_for(key: Key) -> Cell? {
+  claim every cell in 0..cell_count {
+    (result == cell) == (key is :char(digit) and Int(digit) == Int('1') + cell)
   }
 
   :char(char) = key else return none
-  Slot.of(Int(try char.to_digit(10)) - 1)
+  Cell.of(Int(try char.to_digit(10)) - 1)
 }
 
 // Every key comes here, so these claims cover them all.
@@ -44,13 +44,13 @@ fn press(edit state: State, key: Key, mods: Mods, size: TerminalSize) -> Bool {
   }
 
   // Only a number that keeps or drops a face changes anything there.
-  spec answered = if mods is :plain and slot_for(key) is not none { old state.prompt } else { none }
+  spec answered = if mods is :plain and cell_for(key) is not none { old state.prompt } else { none }
   claim if old state.prompt is not none and answered is none | some(:save | :help) {
     identical(state.app, old state.app)
   }
 
   // A plain number at a prompt does what that asked, once. No other key ever saves, keeps or drops.
-  spec is_on_a_face = slot_for(key) is some(slot) and (old state).face_at(slot) is not none
+  spec is_on_a_face = cell_for(key) is some(cell) and (old state).face_at(cell) is not none
   claim album.save.calls.size == Int(answered == :save and is_on_a_face)
   claim gallery_file.keep.calls.size == Int(answered == :keep)
   claim gallery_file.drop.calls.size <= Int(answered == :drop and size.fits_faces())
@@ -86,24 +86,24 @@ fn press(edit state: State, key: Key, mods: Mods, size: TerminalSize) -> Bool {
 fn answer_prompt(edit state: State, prompt: Prompt, key: Key, size: TerminalSize) -> Message? {
   // What's saved, kept or dropped is the very face that's shown under that number.
   claim before album.save(picture) {
-    slot_for(key) is some(slot)
-      and (old state).face_at(slot) is some(face)
+    cell_for(key) is some(cell)
+      and (old state).face_at(cell) is some(face)
       and picture == portrait.lines(face, size.portrait_height(), is_blinking: false)
   }
 
   claim before gallery_file.keep(face) {
-    slot_for(key) is some(slot) and face == (old state).app.current().litter.faces[slot]
+    cell_for(key) is some(cell) and face == (old state).app.current().litter.faces[cell]
   }
 
   claim before gallery_file.drop(place, seen) {
-    slot_for(key) == place and (old state).app.gallery.places[place] == seen
+    cell_for(key) == place and (old state).app.gallery.places[place] == seen
   }
 
-  slot = try slot_for(key)  // Any other key only cancels the prompt.
+  cell = try cell_for(key)  // Any other key only cancels the prompt.
   match prompt {
-    :save => commands.save(state, slot, size)
-    :keep => commands.keep(edit state.app, slot)
-    :drop => state.drops.drop(edit state.app, slot, size)
+    :save => commands.save(state, cell, size)
+    :keep => commands.keep(edit state.app, cell)
+    :drop => state.drops.drop(edit state.app, cell, size)
     :help => none
   }
 }
@@ -133,7 +133,7 @@ fn handle_key_on_nine(edit state: State, key: Key) -> Message? {
     :char(']') => return commands.go(edit state.app, :newer)
     :char('k') => state.prompt = :keep
     :char('g') => return commands.open_gallery(edit state)
-    else => if slot_for(key) is some(slot) { state.app.toggle_favorite(slot) }
+    else => if cell_for(key) is some(cell) { state.app.toggle_favorite(cell) }
   }
 
   none
@@ -144,7 +144,7 @@ fn handle_key_in_gallery(edit state: State, key: Key) -> Message? {
     :char('g') | :char('b') | :left | :backspace => state.screen = :nine
     :char('d') => state.prompt = :drop
     :char('u') => return state.drops.take_back(edit state.app)
-    else => if slot_for(key) is some(place) {
+    else => if cell_for(key) is some(place) {
       return commands.star_kept_face(edit state.app, place)
     }
   }

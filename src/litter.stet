@@ -5,7 +5,7 @@ import ./heredity { Mutation, has_trademark, stays_near, surprise_count, takes_a
 
 pub const litter_size = 9
 
-// A place in a litter. The user's keys count from 1, and this from 0.
+// Which of a litter's faces is meant. The user's keys count from 1, and this from 0.
 pub type Slot = Int where 0 <= it < litter_size
 
 pub type Litter { pub readonly faces: List<Face> }

@@ -1,34 +1,36 @@
 // What a command can have to report, and the words for it.
 import io
 import ./app { Move }
+import ./gallery { Place }
 import ./gallery_file { Failure }
+import ./grid { Cell }
 import ./litter { Slot }
 
 pub type Message =
   | nowhere_to_go(Move)
-  | empty_place(Slot)
+  | empty_place(Place)
   | gallery_failed(Failure)
   // Breeding
   | no_parent
   | too_many_parents(Int)
   | starred_face_gone
   // Saving
-  | saved(slot: Slot, name: Text)
+  | saved(cell: Cell, name: Text)
   | not_saved(io.Error)
   // Keeping
-  | kept(slot: Slot, place: Slot)
-  | already_kept(Slot)
+  | kept(slot: Slot, place: Place)
+  | already_kept(Place)
   | no_room_to_keep
   // Dropping
-  | dropped(Slot)
+  | dropped(Place)
   | already_dropped
   | too_small_to_drop
   | too_new_to_drop
   // Taking back a drop
-  | brought_back(Slot)
-  | brought_back_elsewhere(Slot)
+  | brought_back(Place)
+  | brought_back_elsewhere(Place)
   | no_drop
-  | twin_is_kept(Slot)
+  | twin_is_kept(Place)
   | no_room_to_return
 
 // A narrow terminal loses words from the end, so what matters most comes first.
@@ -48,7 +50,7 @@ pub fn Message.words(self) -> Text {
     :too_many_parents(count) => "{count} favorites are too many: 9 at most."
     :starred_face_gone => "Not bred: another run dropped a starred face."
 
-    :saved(slot, name) => "Saved face {slot + 1} as {name}."
+    :saved(cell, name) => "Saved face {cell + 1} as {name}."
     :not_saved(error) => "Not saved: {error}"
 
     :kept(slot, place) => "Kept face {slot + 1} in place {place + 1}."

@@ -39,9 +39,9 @@ test "a face that's saved in the middle of a blink has its eyes open" {
   staring = player.press("")
   player.session.advance(700ms)
   _ = player.press("")
-  slot = player.state.blinker else panic("nobody is blinking")
-  _ = player.press("s{slot + 1}")
-  expect cropped(saved_lines("face-1.txt")) == pictures_on(staring)[slot]
+  cell = player.state.blinker else panic("nobody is blinking")
+  _ = player.press("s{cell + 1}")
+  expect cropped(saved_lines("face-1.txt")) == pictures_on(staring)[cell]
 }
 
 test "s in the gallery saves a kept face just as it would have been saved from its litter" {

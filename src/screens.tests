@@ -9,10 +9,10 @@ pub fn status_of(screen: Str) -> Text { screen.cut_last('\n').1 else panic("ther
 
 // What's between the rules, from one number down to the next. `picture` is all that's there apart
 // from the number, the star and the bars.
-pub data Cell { number: Int, is_starred: Bool, has_bars: Bool, picture: List<Text> }
+pub data ShownCell { number: Int, is_starred: Bool, has_bars: Bool, picture: List<Text> }
 
 // Returns the cells in reading order.
-pub fn cells_of(grid: Str) -> List<Cell> {
+pub fn cells_of(grid: Str) -> List<ShownCell> {
   var bands = List<List<List<Text>>>()
   for line in grid.lines() {
     if line.contains("┼") { continue }
@@ -25,10 +25,10 @@ pub fn cells_of(grid: Str) -> List<Cell> {
   bands.flat_map(band => List.filled_by(3, column => read_cell(band.map(parts => parts[column]))))
 }
 
-fn read_cell(lines: [Text]) -> Cell {
+fn read_cell(lines: [Text]) -> ShownCell {
   number = lines[0].first_bytes(3).trim().to_int() else panic("a cell has no number: {lines[0]}")
   marks: List<Text> = ["{number}", "★", "▌", "▐"]
-  Cell {
+  ShownCell {
     number,
     is_starred: lines[0].contains("★"),
     has_bars: lines[1..].all(line => line.starts_with("▌") and line.ends_with("▐")),

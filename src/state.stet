@@ -2,7 +2,7 @@
 import ./app { App }
 import ./drops { Drops }
 import ./face { Face }
-import ./litter { Slot }
+import ./grid { Cell }
 import ./notice { Notice }
 import ./status { Prompt, Screen }
 
@@ -10,18 +10,18 @@ pub data State {
   app: App,
   screen: Screen = :nine,
   notice: Notice = Notice.blank(),
-  blinker: Slot? = none,
+  blinker: Cell? = none,
   prompt: Prompt? = none,
   drops: Drops = Drops.new(),
 }
 
 // The face under that number on the screen, or none at an empty place in the gallery.
-pub fn State.face_at(self, slot: Slot) -> Face? {
-  claim if @screen is :nine { result == @app.current().litter.faces[slot] }
-  claim if @screen is :gallery { result == @app.gallery.places[slot]?.face }
+pub fn State.face_at(self, cell: Cell) -> Face? {
+  claim if @screen is :nine { result == @app.current().litter.faces[cell] }
+  claim if @screen is :gallery { result == @app.gallery.places[cell]?.face }
 
   match @screen {
-    :nine => @app.current().litter.faces[slot]
-    :gallery => @app.gallery.places[slot]?.face
+    :nine => @app.current().litter.faces[cell]
+    :gallery => @app.gallery.places[cell]?.face
   }
 }

@@ -5,7 +5,6 @@ import ./grid
 import ./help
 import ./keys
 import ./layout { TerminalSize, smallest }
-import ./litter { litter_size }
 import ./state { State }
 import ./status
 
@@ -41,7 +40,7 @@ pub fn show(edit state: State) {
 // eyes shut. The app's generator isn't used, so that a seed's faces don't depend on timing.
 fn blink(edit state: State) {
   if state.blinker is none {
-    if ui.after("eyes open", time_between_blinks) { state.blinker = Random.below(litter_size) }
+    if ui.after("eyes open", time_between_blinks) { state.blinker = Random.below(grid.cell_count) }
   } else if ui.after("eyes shut", blink_time) {
     state.blinker = none
   }

@@ -39,9 +39,9 @@ test "one face blinks now and then, and opens its eyes again" {
   for _ in 0..5 {
     player.session.advance(700ms)
     screen = player.press("")
-    slot = player.state.blinker else panic("nobody is blinking")
+    cell = player.state.blinker else panic("nobody is blinking")
     var pictures = pictures_of(faces)
-    pictures[slot] = cropped(portrait.lines(faces[slot], :short, is_blinking: true))
+    pictures[cell] = cropped(portrait.lines(faces[cell], :short, is_blinking: true))
     expect pictures_on(screen) == pictures and screen != staring
     player.session.advance(150ms)
     expect player.press("") == staring
@@ -53,8 +53,8 @@ test "every face gets its turn to blink" {
   staring = pictures_on(player.press(""))
   for _ in 0..150 {
     player.session.advance(700ms)
-    for slot, picture in pictures_on(player.press("")) {
-      if picture != staring[slot] { blinkers.add(slot) }
+    for cell, picture in pictures_on(player.press("")) {
+      if picture != staring[cell] { blinkers.add(cell) }
     }
 
     player.session.advance(150ms)
