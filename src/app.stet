@@ -8,23 +8,23 @@ import ./litter { Litter, Slot, are_strangers, litter_size }
 // One litter, with the stars that choose the parents of any that are bred from it.
 pub data Nine {
   litter: Litter,
-  is_favorite: [Bool; litter_size] = [false; litter_size],
+  stars: [Bool; litter_size] = [false; litter_size],
   kept_stars: [Bool; place_count] = [false; place_count],
 }
 
 pub fn Nine.kept_star_count(self) -> Int { @kept_stars.count(is_starred => is_starred) }
 
-pub fn Nine.favorites(self) -> List<Face> {
-  claim every slot in 0..litter_size { @is_favorite[slot] == result.has(@litter.faces[slot]) }
+pub fn Nine.starred_faces(self) -> List<Face> {
+  claim every slot in 0..litter_size { @stars[slot] == result.has(@litter.faces[slot]) }
   claim every face in result { @litter.faces.has(face) }
   claim result.size <= litter_size
 
-  // A favorite that was listed twice would seem to have no feature of its own.
+  // A parent that was listed twice would seem to have no feature of its own.
   claim result.all_distinct(face => face.styles)
 
   var chosen = List<Face>()
   for slot in 0..litter_size {
-    if @is_favorite[slot] { chosen.push(@litter.faces[slot]) }
+    if @stars[slot] { chosen.push(@litter.faces[slot]) }
   }
 
   chosen
@@ -86,7 +86,7 @@ pub spec fn keeps_litters(before: [Node], after: [Node]) -> Bool {
 }
 
 // The litter at `seen` has come on the screen. Its parents now remember it, and nothing else about
-// any litter has changed, not even a mark.
+// any litter has changed, not even a star.
 spec fn only_notes_visit(before: [Node], after: [Node], seen: Size) -> Bool {
   before.size <= after.size and seen < after.size and every i, node in before {
     after[i] == if after[seen].parent == i { Node { ..node, last_seen: seen } } else { node }
@@ -95,7 +95,7 @@ spec fn only_notes_visit(before: [Node], after: [Node], seen: Size) -> Bool {
 
 // This and `breed` use no port, such as the clock or Random, so the seed decides every face.
 pub fn App.new(seed: u64) -> App uses nothing {
-  claim result.at == 0 and result.history.size == 1 and not result.current().is_favorite.has(true)
+  claim result.at == 0 and result.history.size == 1 and not result.current().stars.has(true)
   claim not result.current().kept_stars.has(true)
   claim are_strangers(result.current().litter.faces)
 
@@ -108,8 +108,8 @@ pub fn App.current(self) -> read Nine { @history[@at].nine }
 
 pub fn App.generation_number(self) -> Int { @history[@at].depth + 1 }
 
-pub fn App.toggle_favorite(edit self, slot: Slot) {
-  // Marking a face changes no face in any litter, and nothing about where a move goes.
+pub fn App.toggle_star(edit self, slot: Slot) {
+  // Starring a face changes no face in any litter, and nothing about where a move goes.
   claim @at == old @at and @history.size == (old @history).size
   claim every i, node in @history {
     node.nine.litter == (old @history)[i].nine.litter
@@ -117,16 +117,16 @@ pub fn App.toggle_favorite(edit self, slot: Slot) {
       and node.nine.kept_stars == (old @history)[i].nine.kept_stars
   }
 
-  // Just that one mark changes.
+  // Just that one star changes.
   claim every i, node in @history {
     every other in 0..litter_size {
-      (node.nine.is_favorite[other] != (old @history)[i].nine.is_favorite[other])
+      (node.nine.stars[other] != (old @history)[i].nine.stars[other])
         == (i == @at and other == slot)
     }
   }
 
-  edit marks = @history[@at].nine.is_favorite
-  marks[slot] = not marks[slot]
+  edit stars = @history[@at].nine.stars
+  stars[slot] = not stars[slot]
 }
 
 // Nothing about any litter has changed, apart from which kept faces are starred for it.
@@ -137,7 +137,7 @@ pub spec fn differ_only_in_kept_stars(before: [Node], after: [Node]) -> Bool {
 }
 
 // Stars or unstars a kept face for the current nine. Returns false if that place is empty.
-pub fn App.toggle_kept(edit self, place: Place) -> Bool {
+pub fn App.toggle_kept_star(edit self, place: Place) -> Bool {
   claim result == (@gallery.places[place] is not none)
   claim identical(self, App { ..old self, history: @history })
   claim differ_only_in_kept_stars(old @history, @history)
@@ -195,10 +195,10 @@ pub spec fn App.starred_keeper(self, place: Place) -> Face? {
   if @current().kept_stars[place] { @gallery.places[place]?.face } else { none }
 }
 
-// The current nine's own favorites, and then their starred kept faces.
+// The current nine's own starred faces, and then the kept faces that are starred for it.
 pub fn App.parents(self) -> List<Face> {
   // Each starred face is there. A kept one may give way to one with the same eight features.
-  spec own = @current().favorites()
+  spec own = @current().starred_faces()
   claim own.size <= result.size and result[..own.size] == own
   claim every place in 0..place_count {
     if @starred_keeper(place) is some(kept) {
@@ -216,7 +216,7 @@ pub fn App.parents(self) -> List<Face> {
   // With no kept face starred, the gallery has no say.
   claim if not @current().kept_stars.has(true) { result == own }
 
-  var chosen = @current().favorites()
+  var chosen = @current().starred_faces()
   for place in 0..litter_size {
     if @current().kept_stars[place] {
       kept = @gallery.places[place]?.face else panic("an empty place has a star")
@@ -233,7 +233,7 @@ pub fn App.breed(edit self) -> Bool uses nothing {
   spec parents = (old self).parents()
   claim result == (1 <= parents.size <= 9)
   claim if not (old self).current().kept_stars.has(true) {
-    result == (old self).current().is_favorite.has(true)
+    result == (old self).current().stars.has(true)
   }
 
   claim if not result { identical(self, old self) }
@@ -244,15 +244,15 @@ pub fn App.breed(edit self) -> Bool uses nothing {
     only_notes_visit(old @history, @history, @at) and @history[@at].parent == old @at
   }
 
-  // The children are the one new litter, and start unmarked.
+  // The children are the one new litter, and start unstarred.
   claim if result {
     @at == (old @history).size
       and @history.size == @at + 1
-      and not @current().is_favorite.has(true)
+      and not @current().stars.has(true)
       and not @current().kept_stars.has(true)
   }
 
-  // Each face that was marked has a child of its own, which shows what sets that face apart.
+  // Each face that was starred has a child of its own, which shows what sets that face apart.
   claim if result {
     every slot, parent in parents {
       takes_after(@current().litter.faces[slot], parent)
@@ -260,7 +260,7 @@ pub fn App.breed(edit self) -> Bool uses nothing {
     }
   }
 
-  // Each child takes after a face that was marked, and has at most three surprises.
+  // Each child takes after a face that was starred, and has at most three surprises.
   claim if result {
     every child in @current().litter.faces {
       surprise_count(child, parents) <= 3 and any parent in parents { takes_after(child, parent) }
@@ -271,9 +271,9 @@ pub fn App.breed(edit self) -> Bool uses nothing {
     every child in @current().litter.faces { stays_near(child, parents, 1) }
   }
 
-  favorites = @parents()
-  if not 1 <= favorites.size <= litter_size { return false }
-  children = litter.breed(favorites, @mutation, edit @rng)
+  chosen = @parents()
+  if not 1 <= chosen.size <= litter_size { return false }
+  children = litter.breed(chosen, @mutation, edit @rng)
   (parent, born) = (@at, @history.size)
   depth = @history[parent].depth + 1
   @history.push(Node { nine: Nine { litter: children }, parent, depth })
@@ -336,10 +336,10 @@ pub fn App.go(edit self, move: Move) -> Bool {
 
   claim if not result { identical(self, old self) }
 
-  // The litter is shown with the faces and marks that it was left with.
+  // The litter is shown with the faces and stars that it was left with.
   claim @current() == (old @history)[@at].nine
 
-  // Moving changes no face, mark or setting, and not the numbers that later litters are bred by.
+  // Moving changes no face, star or setting, and not the numbers that later litters are bred by.
   claim @history.size == (old @history).size and only_notes_visit(old @history, @history, @at)
   claim @mutation == old @mutation and identical(@rng, old @rng)
 

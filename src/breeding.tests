@@ -7,13 +7,13 @@ import ./screens { pictures_of, pictures_on, starred_numbers }
 
 with Fs, Disk, FileInfo, FileControl = FakeDisk.new(), Terminal = FakeTerminal.new()
 
-test "a number marks a favorite, and unmarks it the second time" {
+test "a number stars a face, and unstars it the second time" {
   var player = Player()
   expect player.press("").count("★") == 0
   expect player.press("195").count("★") == 3
   expect player.press("5").count("★") == 2
   expect player.press("0").count("★") == 2  // No face has that number.
-  expect player.state.app.current().is_favorite
+  expect player.state.app.current().stars
     == [true, false, false, false, false, false, false, false, true]
 }
 
@@ -31,7 +31,7 @@ test "a number stars the face under that number, and that's the face that breeds
   for child in player.faces() { expect in_common(child, parent).size >= 5 }
 }
 
-test "Space or Enter breeds the favorites, and their children start unmarked" {
+test "Space or Enter breeds the starred faces, and their children start unstarred" {
   var player = Player()
   parent = player.face(7)
   screen = player.press("7" + each(" ", "\r"))

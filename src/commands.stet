@@ -16,7 +16,7 @@ pub fn go(edit app: App, move: Move) -> Message? {
 }
 
 pub fn star_kept_face(edit app: App, place: Place) -> Message? {
-  if app.toggle_kept(place) { none } else { :empty_place(place) }
+  if app.toggle_kept_star(place) { none } else { :empty_place(place) }
 }
 
 pub fn breed(edit state: State) -> Message? {

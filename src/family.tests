@@ -7,7 +7,7 @@ import ./screens { cropped, grid_of, pictures_on, starred_in_grid, starred_numbe
 
 with Fs, Disk, FileInfo, FileControl = FakeDisk.new(), Terminal = FakeTerminal.new()
 
-test "b brings back the very same faces and marks, and f returns" {
+test "b brings back the very same faces and stars, and f returns" {
   var player = Player()
   first = player.press("27")
   second = player.press(" 4")
@@ -59,15 +59,15 @@ test "a walk around a family with three litters from the first nine" {
   first = grid_of(player.press("27"))
   a = grid_of(player.press(" 1"))
   a1 = grid_of(player.press(" "))
-  unmarked_b = grid_of(player.press("bb "))
-  expect unmarked_b.count("★") == 0 and starred_in_grid(a) == [1]
-  player.expect_at("", unmarked_b, "Gen 2 (2/2)")
+  unstarred_b = grid_of(player.press("bb "))
+  expect unstarred_b.count("★") == 0 and starred_in_grid(a) == [1]
+  player.expect_at("", unstarred_b, "Gen 2 (2/2)")
   player.expect_at("[", a, "Gen 2 (1/2)")
   player.expect_at("f", a1, "Gen 3")
 
   // f goes to the litter that was seen last, and not to the newest.
   player.expect_at("bbf", a, "Gen 2 (1/2)")
-  player.expect_at("]", unmarked_b, "Gen 2 (2/2)")
+  player.expect_at("]", unstarred_b, "Gen 2 (2/2)")
   player.expect_refusal("]", "no newer litter")
   player.expect_refusal("f", "newest generation")
 
@@ -79,7 +79,7 @@ test "a walk around a family with three litters from the first nine" {
   player.expect_at("b[f", a1, "Gen 3")
   player.expect_at("b]f", b1, "Gen 3")
 
-  // Litters are numbered together, whichever favorites they came from.
+  // Litters are numbered together, whichever parents they came from.
   player.expect_at("b[b", first, "Gen 1")
   expect starred_numbers(player.press("")) == [2, 7] and player.press("27").count("★") == 0
   player.expect_refusal(" ", "Pick a favorite first")

@@ -91,7 +91,7 @@ fn Family.take_back(edit self) {
 }
 
 // The faces that are starred for the nine that are here, which are these.
-fn Family.favorites(self, nine: [Face]) -> List<Face> {
+fn Family.starred_faces(self, nine: [Face]) -> List<Face> {
   starred_in_grid(@here().grid).map(number => nine[number - 1])
     + @here().stars.filter_map(place => @kept[place])
 }
@@ -110,10 +110,10 @@ fn take_step(edit player: Player, edit family: Family, step: Step) {
     :pick(slot) => family.at(copy family.path).grid = grid_of(player.press("{slot + 1}"))
     :wilder => _ = player.press("+")
     :breed => {
-      favorites = family.favorites(player.faces())
+      parents = family.starred_faces(player.faces())
       grid = grid_of(player.press(" "))
-      if 1 <= Set.of(favorites.map(face => face.styles)).size <= 9 {
-        player.expect_children_of(favorites)
+      if 1 <= Set.of(parents.map(face => face.styles)).size <= 9 {
+        player.expect_children_of(parents)
         family.at(copy family.path).litters += 1
         family.enter(family.here().litters)
         family.seen[family.path] = Seen { grid }

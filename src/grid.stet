@@ -10,7 +10,7 @@ pub const cell_count = 9
 // A part of the grid. It shows the litter's slot, or the gallery's place, that has the same number.
 pub type Cell = Int where 0 <= it < cell_count
 
-// Each cell needs a column on either side of its portrait for a favorite's bars.
+// Each cell needs a column on either side of its portrait for a starred face's bars.
 pub const min_columns = 3 * (portrait.columns + 2) + 2
 pub const min_rows = 3 * Height.short.rows
 
@@ -19,7 +19,7 @@ pub const min_rows = 3 * Height.short.rows
 const hair_colors: [u8; style_count] = [173, 71, 109, 137, 68, 172, 169, 134, 37, 142, 202, 167]
 
 const rule_style = Style { dim: true }
-const favorite_style = Style { color: :yellow, bold: true }
+const star_style = Style { color: :yellow, bold: true }
 
 // The columns or the rows that a cell covers.
 data Span { start: Int, size: Int }
@@ -36,7 +36,7 @@ pub fn portrait_height(rows: Int) -> Height {
 
 pub fn paint(edit frame: Frame, nine: Nine, blinker: Cell?) {
   faces = nine.litter.faces.map(face => some(face))
-  paint_cells(edit frame, faces, nine.is_favorite, blinker)
+  paint_cells(edit frame, faces, nine.stars, blinker)
 }
 
 pub fn paint_gallery(
@@ -56,16 +56,16 @@ fn paint_cells(edit frame: Frame, faces: [Face?], stars: [Bool; cell_count], bli
   for cell in 0..cell_count {
     across = third(frame.columns, 1, cell % 3)
     down = third(frame.rows, row_gap, cell / 3)
-    is_favorite = stars[cell]
+    is_starred = stars[cell]
     if faces[cell] is some(face) {
-      style = Style { color: :numbered(hair_colors[face.style(:hair)]), bold: is_favorite }
+      style = Style { color: :numbered(hair_colors[face.style(:hair)]), bold: is_starred }
       lines = portrait.lines(face, portrait_height(frame.rows), is_blinking: blinker == cell)
       paint_centered(edit frame, across, down, lines, style)
     } else {
       paint_centered(edit frame, across, down, ["empty"], rule_style)
     }
 
-    paint_marks(edit frame, across, down, cell, is_favorite)
+    paint_number_and_star(edit frame, across, down, cell, is_starred)
   }
 }
 
@@ -89,18 +89,24 @@ fn paint_centered(edit frame: Frame, across: Span, down: Span, lines: [Text], st
   for row, line in lines { frame.put(left, top + row, line, style) }
 }
 
-// A favorite has a star and bars, so that it stands out without color too.
-fn paint_marks(edit frame: Frame, across: Span, down: Span, cell: Cell, is_favorite: Bool) {
-  if not is_favorite {
+// A starred face has bars too, so that it stands out without color.
+fn paint_number_and_star(
+  edit frame: Frame,
+  across: Span,
+  down: Span,
+  cell: Cell,
+  is_starred: Bool,
+) {
+  if not is_starred {
     return frame.put(across.start, down.start, " {cell + 1} ", Style {})
   }
 
   end = across.start + across.size
-  badge = Style { ..favorite_style, reverse: true }
+  badge = Style { ..star_style, reverse: true }
   frame.put(across.start, down.start, " {cell + 1} ", badge)
   frame.put(end - 3, down.start, " ★ ", badge)
   for row in down.start + 1..down.start + down.size {
-    frame.put(across.start, row, "▌", favorite_style)
-    frame.put(end - 1, row, "▐", favorite_style)
+    frame.put(across.start, row, "▌", star_style)
+    frame.put(end - 1, row, "▐", star_style)
   }
 }

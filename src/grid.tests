@@ -15,31 +15,28 @@ fn check_grid(size: (Int, Int), nine: Nine) {
   expect cells.map(cell => cell.picture)
     == pictures_of(nine.litter.faces, if size.1 >= 32 { :tall } else { :short })
   for slot, cell in cells {
-    expect cell.is_starred == nine.is_favorite[slot] and cell.has_bars == cell.is_starred
+    expect cell.is_starred == nine.stars[slot] and cell.has_bars == cell.is_starred
   }
 }
 
 type Columns = Int where 77 <= it <= 240
 type Rows = Int where 21 <= it <= 80
 
-test "each number has its own face and marks under it, and nothing else" (
+test "each number has its own face and star under it, and nothing else" (
   columns: Columns,
   rows: Rows,
-  is_favorite: [Bool; 9],
+  stars: [Bool; 9],
   seed: u64,
 ) {
   var rng = random.new(seed)
-  check_grid((columns, rows), Nine { litter: litter.strangers(edit rng), is_favorite })
+  check_grid((columns, rows), Nine { litter: litter.strangers(edit rng), stars })
 }
 
-test "no rule or mark covers the widest faces, on the tightest grids" {
+test "no rule, number, star or bar covers the widest faces, on the tightest grids" {
   // A heart-shaped head is widest at the crown, by the number, and these ears reach the bars.
   widest = Face { styles: [3, 10, 11, 11, 11, 11, 11, 11], width: 2, eye_spacing: 2 }
   var rng = random.new(1)
-  nine = Nine {
-    litter: litter.breed([widest], :tame, edit rng),
-    is_favorite: [each(false, true); 9],
-  }
+  nine = Nine { litter: litter.breed([widest], :tame, edit rng), stars: [each(false, true); 9] }
 
   check_grid((each(77..81), each(21..37)), nine)
 }

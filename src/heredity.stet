@@ -1,4 +1,4 @@
-// How one child comes from the favorites. It starts as a copy of one of them, its lead parent, and
+// How one child comes from the parents. It starts as a copy of one of them, its lead parent, and
 // then half of its features are taken from a second one or left to mutation.
 import random { Rng }
 import ./face { Face, Notch, Style, feature_count, style_count }
@@ -46,81 +46,81 @@ pub spec fn takes_after(child: Face, parent: Face) -> Bool {
   count_genes(gene => child.styles[gene] == parent.styles[gene]) >= 4
 }
 
-// How many of the child's features no favorite has.
-pub spec fn surprise_count(child: Face, favorites: [Face]) -> Int {
-  count_genes(gene => every parent in favorites { parent.styles[gene] != child.styles[gene] })
+// How many of the child's features no parent has.
+pub spec fn surprise_count(child: Face, parents: [Face]) -> Int {
+  count_genes(gene => every parent in parents { parent.styles[gene] != child.styles[gene] })
 }
 
-// No other favorite has the style that this one has for that feature.
-pub spec fn is_unique(favorites: [Face], parent: Face, gene: Gene) -> Bool {
-  favorites.count(favorite => favorite.styles[gene] == parent.styles[gene]) == 1
+// No other parent has the style that this one has for that feature.
+pub spec fn is_unique(parents: [Face], parent: Face, gene: Gene) -> Bool {
+  parents.count(other => other.styles[gene] == parent.styles[gene]) == 1
 }
 
-// If the parent has any features that no other favorite has, the child has one of them.
-pub spec fn has_trademark(child: Face, parent: Face, favorites: [Face]) -> Bool {
-  if any gene in 0..8 { is_unique(favorites, parent, gene) } {
+// If the parent has any features that no other parent has, the child has one of them.
+pub spec fn has_trademark(child: Face, parent: Face, parents: [Face]) -> Bool {
+  if any gene in 0..8 { is_unique(parents, parent, gene) } {
     any gene in 0..8 {
-      is_unique(favorites, parent, gene) and child.styles[gene] == parent.styles[gene]
+      is_unique(parents, parent, gene) and child.styles[gene] == parent.styles[gene]
     }
   } else {
     true
   }
 }
 
-// Each of the child's features is at most `reach` styles away from a favorite's.
-pub spec fn stays_near(child: Face, favorites: [Face], reach: Int) -> Bool {
+// Each of the child's features is at most `reach` styles away from a parent's.
+pub spec fn stays_near(child: Face, parents: [Face], reach: Int) -> Bool {
   every gene in 0..8 {
-    any parent in favorites { (child.styles[gene] - parent.styles[gene]).abs() <= reach }
+    any parent in parents { (child.styles[gene] - parent.styles[gene]).abs() <= reach }
   }
 }
 
-// Returns a child that takes after `favorites[lead]`, and looks like none of its siblings.
+// Returns a child that takes after `parents[lead]`, and looks like none of its siblings.
 pub fn child(
-  favorites: [Face],
+  parents: [Face],
   lead: Size,
   siblings: [Face],
   mutation: Mutation,
   edit rng: Rng,
 ) -> Face {
-  require lead < favorites.size, siblings.size <= max_siblings
-  claim takes_after(result, favorites[lead]) and has_trademark(result, favorites[lead], favorites)
-  claim surprise_count(result, favorites) <= 3 and stays_near(result, favorites, mutation.reach)
+  require lead < parents.size, siblings.size <= max_siblings
+  claim takes_after(result, parents[lead]) and has_trademark(result, parents[lead], parents)
+  claim surprise_count(result, parents) <= 3 and stays_near(result, parents, mutation.reach)
   claim every sibling in siblings { sibling.styles != result.styles }
 
-  trademark = choose_trademark(favorites, lead, edit rng)
+  trademark = choose_trademark(parents, lead, edit rng)
   for _ in 0..max_tries {
-    mate = choose_mate(favorites, lead, edit rng)
-    crossed = cross(favorites[lead], favorites[mate], trademark, mutation, edit rng)
+    mate = choose_mate(parents, lead, edit rng)
+    crossed = cross(parents[lead], parents[mate], trademark, mutation, edit rng)
     if siblings.all(sibling => sibling.styles != crossed.styles) { return crossed }
   }
 
-  set_apart(favorites[lead], trademark, siblings, edit rng)
+  set_apart(parents[lead], trademark, siblings, edit rng)
 }
 
 // A trademark is a feature that the child is sure to get from its lead parent. It's one that no
-// other favorite has, if there is one, so that the parent adds something that the rest couldn't.
-fn choose_trademark(favorites: [Face], lead: Size, edit rng: Rng) -> Gene {
-  require lead < favorites.size
+// other parent has, if there is one, so that the parent adds something that the rest couldn't.
+fn choose_trademark(parents: [Face], lead: Size, edit rng: Rng) -> Gene {
+  require lead < parents.size
   claim every gene in 0..feature_count {
-    if is_unique(favorites, favorites[lead], gene) { is_unique(favorites, favorites[lead], result) }
+    if is_unique(parents, parents[lead], gene) { is_unique(parents, parents[lead], result) }
   }
 
   var own = List<Gene>()
   for gene in 0..feature_count {
-    style = favorites[lead].styles[gene]
-    if favorites.count(favorite => favorite.styles[gene] == style) == 1 { own.push(gene) }
+    style = parents[lead].styles[gene]
+    if parents.count(other => other.styles[gene] == style) == 1 { own.push(gene) }
   }
 
   rng.choice(own) else rng.below(feature_count)
 }
 
-// A lone favorite is its own mate.
-fn choose_mate(favorites: [Face], lead: Size, edit rng: Rng) -> Size {
-  require lead < favorites.size
-  claim result < favorites.size and (result == lead) == (favorites.size == 1)
+// A lone parent is its own mate.
+fn choose_mate(parents: [Face], lead: Size, edit rng: Rng) -> Size {
+  require lead < parents.size
+  claim result < parents.size and (result == lead) == (parents.size == 1)
 
-  if favorites.size == 1 { return lead }
-  other = rng.below(favorites.size - 1)
+  if parents.size == 1 { return lead }
+  other = rng.below(parents.size - 1)
   if other < lead { other } else { other + 1 }
 }
 

@@ -100,34 +100,34 @@ test "a gallery that can't be read is left alone, g and k say so, and breeding s
 test "a walk that keeps faces from two litters, breeds with one of them, and drops it" {
   var player = Player(seed: 7)
   first = copy player.faces()
-  unmarked_a = grid_of(player.press("27 "))
+  unstarred_a = grid_of(player.press("27 "))
   a = copy player.faces()
   expect player.fingerprint() == "2f13b7bb"
   expect player.press("k7").contains("Kept face 7 in place 1.")
-  player.expect_at("", unmarked_a, "Gen 2")
+  player.expect_at("", unstarred_a, "Gen 2")
   expect player.press("bk4").contains("Kept face 4 in place 2.")
   player.expect_refusal("k4", "already kept, in place 2.")
   var gallery = player.press("g")
   expect pictures_on(gallery) == pictures_in_gallery([a[6], first[3]]) and not gallery.contains("★")
 
   // The stars in the gallery belong to the nine that it was opened from.
-  marked_a = grid_of(player.press("gf3"))
+  starred_a = grid_of(player.press("gf3"))
   expect starred_numbers(player.press("g2")) == [2]
-  player.expect_at("g", marked_a, "Gen 2  +1 kept")
+  player.expect_at("g", starred_a, "Gen 2  +1 kept")
   expect starred_numbers(player.press("")) == [3]
   children = player.press(" ")
   expect children.contains(" Gen 3  ")
     and not children.contains("★")
     and not children.contains("kept")
   player.expect_children_of([a[2], first[3]])
-  player.expect_at("b", marked_a, "Gen 2  +1 kept")
+  player.expect_at("b", starred_a, "Gen 2  +1 kept")
   second_try = grid_of(player.press(" "))
   player.expect_at("", second_try, "Gen 3 (2/2)")
   player.expect_children_of([a[2], first[3]])
 
   // The star goes with the face, and its litters stay.
   expect pictures_on(player.press("bgd2")) == pictures_in_gallery([a[6]])
-  player.expect_at("g", marked_a, "Gen 2")
+  player.expect_at("g", starred_a, "Gen 2")
   expect not player.press("").contains("kept")
   expect player.press("k5").contains("Kept face 5 in place 2.")
   gallery = player.press("g")
@@ -135,7 +135,7 @@ test "a walk that keeps faces from two litters, breeds with one of them, and dro
   player.expect_at("bf", second_try, "Gen 3 (2/2)")
 }
 
-test "ten favorites are refused, but a face that's starred twice counts once" {
+test "ten parents are refused, but a face that's starred twice counts once" {
   var player = Player(seed: 7)
   first = copy player.faces()
   _ = player.press("k1k2k3k4k5k6k7k8k927 ")
@@ -150,7 +150,7 @@ test "ten favorites are refused, but a face that's starred twice counts once" {
   player.expect_children_of(first)
 }
 
-test "kept faces breed just as they would have as the nine's own favorites" {
+test "kept faces breed just as they would have if starred among the nine" {
   var direct = Player(), keeper = Player()
   expect keeper.press("k2k7" + each("g12 ", "2g2 ", "27g12g ", "2g12\r")) == direct.press("27 ")
 }

@@ -133,7 +133,7 @@ fn handle_key_on_nine(edit state: State, key: Key) -> Message? {
     :char(']') => return commands.go(edit state.app, :newer)
     :char('k') => state.prompt = :keep
     :char('g') => return commands.open_gallery(edit state)
-    else => if cell_for(key) is some(cell) { state.app.toggle_favorite(cell) }
+    else => if cell_for(key) is some(cell) { state.app.toggle_star(cell) }
   }
 
   none

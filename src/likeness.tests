@@ -6,10 +6,8 @@ pub fn in_common(a: Face, b: Face) -> List<Feature> {
   Feature.all.filter(feature => a.style(feature) == b.style(feature))
 }
 
-pub fn surprises(child: Face, favorites: [Face]) -> Int {
-  Feature.all.count(
-    feature => favorites.all(parent => parent.style(feature) != child.style(feature))
-  )
+pub fn surprises(child: Face, parents: [Face]) -> Int {
+  Feature.all.count(feature => parents.all(parent => parent.style(feature) != child.style(feature)))
 }
 
 pub fn takes_after(child: Face, parent: Face) -> Bool { in_common(child, parent).size >= 4 }

@@ -60,30 +60,30 @@ pub fn strangers(edit rng: Rng) -> Litter {
   Litter { faces }
 }
 
-// Returns a new litter. The favorites take turns to be a child's lead parent.
-pub fn breed(favorites: [Face], mutation: Mutation, edit rng: Rng) -> Litter {
-  require 1 <= favorites.size <= litter_size
+// Returns a new litter. The parents take turns to be a child's lead parent.
+pub fn breed(parents: [Face], mutation: Mutation, edit rng: Rng) -> Litter {
+  require 1 <= parents.size <= litter_size
   claim never panics
   claim every child in result.faces {
-    surprise_count(child, favorites) <= 3 and any parent in favorites { takes_after(child, parent) }
+    surprise_count(child, parents) <= 3 and any parent in parents { takes_after(child, parent) }
   }
 
   // Tame mutation moves only to a neighboring style.
   claim if mutation is :tame {
-    every child in result.faces { stays_near(child, favorites, 1) }
+    every child in result.faces { stays_near(child, parents, 1) }
   }
 
-  // Every favorite contributes, through a child of its own.
-  claim every slot, parent in favorites {
-    takes_after(result.faces[slot], parent) and has_trademark(result.faces[slot], parent, favorites)
+  // Every parent contributes, through a child of its own.
+  claim every slot, parent in parents {
+    takes_after(result.faces[slot], parent) and has_trademark(result.faces[slot], parent, parents)
   }
 
   // The rest of the children are shared out evenly.
-  claim every slot, child in result.faces { takes_after(child, favorites[slot % favorites.size]) }
+  claim every slot, child in result.faces { takes_after(child, parents[slot % parents.size]) }
 
   var faces = List<Face>()
   for slot in 0..litter_size {
-    faces.push(heredity.child(favorites, slot % favorites.size, faces, mutation, edit rng))
+    faces.push(heredity.child(parents, slot % parents.size, faces, mutation, edit rng))
   }
 
   Litter { faces }

@@ -14,20 +14,20 @@ test "nine strangers have no feature in common" (seed: u64) {
 }
 
 // The rules of breeding, as NOTES.md words them.
-fn check_litter(children: [Face], favorites: [Face]) {
+fn check_litter(children: [Face], parents: [Face]) {
   expect children.size == 9
   for height in portrait.Height.all {
     expect Set.of(children.map(child => portrait.lines(child, height))).size == 9
   }
 
   for child in children {
-    expect favorites.any(parent => in_common(child, parent).size >= 4)
-    expect surprises(child, favorites) <= 3
+    expect parents.any(parent => in_common(child, parent).size >= 4)
+    expect surprises(child, parents) <= 3
   }
 
-  for parent in favorites {
+  for parent in parents {
     own = Feature.all.filter(feature => {
-      favorites.count(other => other.style(feature) == parent.style(feature)) == 1
+      parents.count(other => other.style(feature) == parent.style(feature)) == 1
     })
 
     expect children.any(child => {
@@ -37,22 +37,21 @@ fn check_litter(children: [Face], favorites: [Face]) {
   }
 }
 
-test "any favorites breed by the rules" (
+test "any parents breed by the rules" (
   first: Face,
   others: List<Face>,
   mutation: Mutation,
   seed: u64,
 ) {
   var rng = random.new(seed)
-  favorites = [first] + others.first_items(8)
-  check_litter(breed(favorites, mutation, edit rng).faces, favorites)
+  parents = [first] + others.first_items(8)
+  check_litter(breed(parents, mutation, edit rng).faces, parents)
 }
 
-test "identical favorites, even at the ends of the styles, have nine different children" {
+test "identical parents, even at the ends of the styles, have nine different children" {
   var rng = random.new(each(0..10))
-  favorites =
-    List.filled(each(1, 2, 9), Face { styles: [each(0, 11); 8], width: 0, eye_spacing: 2 })
-  check_litter(breed(favorites, each(Mutation.all), edit rng).faces, favorites)
+  parents = List.filled(each(1, 2, 9), Face { styles: [each(0, 11); 8], width: 0, eye_spacing: 2 })
+  check_litter(breed(parents, each(Mutation.all), edit rng).faces, parents)
 }
 
 test "the rules hold through generations of inbreeding" {
@@ -60,9 +59,9 @@ test "the rules hold through generations of inbreeding" {
   (count, mutation) = (each(1, 2, 3, 5, 9), each(Mutation.all))
   var faces = strangers(edit rng).faces
   for _ in 0..40 {
-    favorites = rng.sample(faces, count)
-    faces = breed(favorites, mutation, edit rng).faces
-    check_litter(faces, favorites)
+    parents = rng.sample(faces, count)
+    faces = breed(parents, mutation, edit rng).faces
+    check_litter(faces, parents)
   }
 }
 
@@ -74,24 +73,23 @@ test "every child of two strangers has something of each" (seed: u64, mutation: 
   }
 }
 
-fn children_of_100_litters(favorites: [Face], mutation: Mutation) -> List<Face> {
+fn children_of_100_litters(parents: [Face], mutation: Mutation) -> List<Face> {
   var rng = random.new(1), children = List<Face>()
-  for _ in 0..100 { children.extend(breed(favorites, mutation, edit rng).faces) }
+  for _ in 0..100 { children.extend(breed(parents, mutation, edit rng).faces) }
   children
 }
 
-test "without a surprise, a child has four features from one favorite and four from another" {
+test "without a surprise, a child has four features from one parent and four from another" {
   styles: List<Style> = [1, 5, 9]
-  favorites = styles.map(style => uniform(style))
-  children =
-    children_of_100_litters(favorites, :tame).filter(child => surprises(child, favorites) == 0)
+  parents = styles.map(style => uniform(style))
+  children = children_of_100_litters(parents, :tame).filter(child => surprises(child, parents) == 0)
   expect children.size > 800
   for child in children {
-    expect favorites.map(parent => in_common(child, parent).size).sorted() == [0, 4, 4]
+    expect parents.map(parent => in_common(child, parent).size).sorted() == [0, 4, 4]
   }
 
-  // Any feature can come from any favorite, and any two favorites can be mates.
-  for parent in favorites {
+  // Any feature can come from any parent, and any two parents can be mates.
+  for parent in parents {
     expect Feature.all.all(feature => children.any(child => in_common(child, parent).has(feature)))
     expect children.any(child => in_common(child, parent).is_empty())
   }
@@ -107,12 +105,12 @@ fn check_measurements(notches: [Notch], a: Notch, b: Notch) {
 
 test "width and eye spacing fall anywhere between the parents', and seldom outside" {
   (a, b): (Notch, Notch) = (each(0..3), each(0..3))
-  favorites = [
+  parents = [
     Face { ..uniform(2), width: a, eye_spacing: 2 - a },
     Face { ..uniform(7), width: b, eye_spacing: 2 - b },
   ]
 
-  children = children_of_100_litters(favorites, :tame)
+  children = children_of_100_litters(parents, :tame)
   check_measurements(children.map(child => child.width), a, b)
   check_measurements(children.map(child => child.eye_spacing), 2 - a, 2 - b)
 }
@@ -125,7 +123,7 @@ test "wild mutation takes width and eye spacing outside the parents' too" {
   }
 }
 
-test "tame mutation moves to a neighboring style, even to set a lone favorite's children apart" {
+test "tame mutation moves to a neighboring style, even to set a lone parent's children apart" {
   style = each(0..12)
   seen = Set.of(
     children_of_100_litters([uniform(style)], :tame).flat_map(child => copy child.styles[..])

@@ -5,7 +5,7 @@ import ./player { Player }
 
 with Fs, Disk, FileInfo, FileControl = FakeDisk.new(), Terminal = FakeTerminal.new()
 
-test "breeding with no favorite only says what to do, until the next key or for a while" {
+test "breeding with no star only says what to do, until the next key or for a while" {
   var player = Player()
   before = player.state.app.current().litter
   expect player.press(" ").contains("Pick a favorite first")
@@ -24,7 +24,7 @@ test "a notice that's given again doesn't vanish with the first" {
 }
 
 test "every notice stays for 4 s from when it appears, whatever came before" {
-  // With one generation and no favorite, each of these gives a notice.
+  // With one generation and no star, each of these gives a notice.
   commands: List<Text> = [" ", "b", "f", "[", "]", "s1"]
   var player = Player()
   _ = player.press(each(commands))

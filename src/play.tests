@@ -41,8 +41,8 @@ test "a seed and the keys decide the faces, however long the player waits" with 
     for _ in 0..2 {
       scenarios.wait(pause)
       program.type_text("27 ")
-      expected.toggle_favorite(1)
-      expected.toggle_favorite(6)
+      expected.toggle_star(1)
+      expected.toggle_star(6)
       expect expected.breed() and comes_to_show(program, expected)
     }
   })
@@ -79,8 +79,8 @@ fn expect_gallery(program: HostProcess, faces: [Face?]) {
 // What 2, 7 and Space give with seed 7.
 fn litter_a() -> App {
   var app = App.new(7)
-  app.toggle_favorite(1)
-  app.toggle_favorite(6)
+  app.toggle_star(1)
+  app.toggle_star(6)
   expect app.breed()
   app
 }

@@ -55,16 +55,16 @@ pub fn player_at(generation: Int, older: Int, newer: Int, has_children: Bool) ->
   var player = Player()
   edit app = player.state.app
   for _ in 1..generation {
-    app.toggle_favorite(0)
+    app.toggle_star(0)
     expect app.breed()
   }
 
   for _ in 0..older + newer { expect app.go(:back) and app.breed() }
   for _ in 0..newer { expect app.go(:older) }
   if has_children {
-    app.toggle_favorite(0)
+    app.toggle_star(0)
     expect app.breed() and app.go(:back)
-    app.toggle_favorite(0)
+    app.toggle_star(0)
   }
 
   player
@@ -82,7 +82,7 @@ pub fn places_with(faces: [Face]) -> List<Face?> { List.filled_by(9, place => fa
 pub const no_drop = "There's no drop to take back."
 pub const open_again = "Not dropped: that face is new. Open the gallery again."
 
-// Types the keys, and expects these faces and marks, and these whereabouts on the status line.
+// Types the keys, and expects these faces and stars, and these whereabouts on the status line.
 pub fn Player.expect_at(edit self, keys: Str, grid: Str, whereabouts: Str) {
   screen = @press_and_dismiss(keys)
   expect grid_of(screen) == grid and status_of(screen).starts_with(" {whereabouts}  ")

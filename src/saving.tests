@@ -57,7 +57,7 @@ test "any other key cancels a save, and does nothing else" {
   expect not io.exists("face-1.txt") and not player.session.has_quit()
 }
 
-test "a key with Ctrl, Alt or Shift cancels a save too, so the next number marks a face" {
+test "a key with Ctrl, Alt or Shift cancels a save too, so the next number stars a face" {
   var player = Player()
   before = player.press("")
   expect player.press("s" + each("\x07", "\x1bx", "\x1b3", "\x1b[Z")) == before

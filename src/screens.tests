@@ -27,18 +27,18 @@ pub fn cells_of(grid: Str) -> List<ShownCell> {
 
 fn read_cell(lines: [Text]) -> ShownCell {
   number = lines[0].first_bytes(3).trim().to_int() else panic("a cell has no number: {lines[0]}")
-  marks: List<Text> = ["{number}", "★", "▌", "▐"]
+  ornaments: List<Text> = ["{number}", "★", "▌", "▐"]
   ShownCell {
     number,
     is_starred: lines[0].contains("★"),
     has_bars: lines[1..].all(line => line.starts_with("▌") and line.ends_with("▐")),
-    picture: cropped(lines.map(line => blanked(line, marks))),
+    picture: cropped(lines.map(line => blanked(line, ornaments))),
   }
 }
 
-fn blanked(line: Str, marks: [Text]) -> Text {
+fn blanked(line: Str, ornaments: [Text]) -> Text {
   var rest = Text(line)
-  for mark in marks { rest = rest.replace(mark, " ") }
+  for ornament in ornaments { rest = rest.replace(ornament, " ") }
   rest
 }
 
