@@ -183,7 +183,7 @@ fn lasting_stars(stars: [Bool; place_count], was: Gallery, now: Gallery) -> [Boo
   }
 
   var lasting = stars
-  for place in 0..litter_size {
+  for place in 0..place_count {
     lasting[place] = stars[place] and now.places[place] == was.places[place]
   }
 
@@ -208,7 +208,7 @@ pub fn App.parents(self) -> List<Face> {
 
   // No other face is, and none counts twice.
   claim every parent in result {
-    own.has(parent) or any place in 0..litter_size { @starred_keeper(place) == parent }
+    own.has(parent) or any place in 0..place_count { @starred_keeper(place) == parent }
   }
 
   claim result.all_distinct(face => face.styles)
@@ -217,7 +217,7 @@ pub fn App.parents(self) -> List<Face> {
   claim if not @current().kept_stars.has(true) { result == own }
 
   var chosen = @current().starred_faces()
-  for place in 0..litter_size {
+  for place in 0..place_count {
     if @current().kept_stars[place] {
       kept = @gallery.places[place]?.face else panic("an empty place has a star")
       if chosen.all(parent => parent.styles != kept.styles) { chosen.push(kept) }

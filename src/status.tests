@@ -43,8 +43,8 @@ test "at any width, the status line has whole words, and what matters most while
   _ = player.press(keys)
 
   count = older + newer + 1
-  place = "Gen {generation}" + if count > 1 { " ({older + 1}/{count})" } else { "" }
-  var vital: List<Text> = [place, player.state.app.mutation.name]
+  whereabouts = "Gen {generation}" + if count > 1 { " ({older + 1}/{count})" } else { "" }
+  var vital: List<Text> = [whereabouts, player.state.app.mutation.name]
   if has_children { vital.push("f") }
   if older > 0 { vital.push("[") }
   if newer > 0 { vital.push("]") }
