@@ -4,7 +4,7 @@ import ./portrait { Height }
 
 const status_rows = 1
 
-pub data TerminalSize { columns: Int, rows: Int }
+pub data TerminalSize { columns: Size, rows: Size }
 
 pub const smallest = TerminalSize { columns: grid.min_columns, rows: grid.min_rows + status_rows }
 
