@@ -30,6 +30,8 @@ type Gene = Int where 0 <= it < feature_count
 // How far past one gene another is, counting around. It never lands on the first again.
 type Offset = Int where 1 <= it < feature_count
 
+// There's a term for each gene, since counting over a range makes the proof of `cross` slower and
+// less steady.
 spec fn count_genes(holds: fn(Gene) -> Bool) -> Int {
   Int(holds(0))
     + Int(holds(1))
@@ -58,8 +60,8 @@ pub spec fn is_unique(parents: [Face], parent: Face, gene: Gene) -> Bool {
 
 // If the parent has any features that no other parent has, the child has one of them.
 pub spec fn has_trademark(child: Face, parent: Face, parents: [Face]) -> Bool {
-  if any gene in 0..8 { is_unique(parents, parent, gene) } {
-    any gene in 0..8 {
+  if any gene in 0..feature_count { is_unique(parents, parent, gene) } {
+    any gene in 0..feature_count {
       is_unique(parents, parent, gene) and child.styles[gene] == parent.styles[gene]
     }
   } else {
@@ -69,7 +71,7 @@ pub spec fn has_trademark(child: Face, parent: Face, parents: [Face]) -> Bool {
 
 // Each of the child's features is at most `reach` styles away from a parent's.
 pub spec fn stays_near(child: Face, parents: [Face], reach: Int) -> Bool {
-  every gene in 0..8 {
+  every gene in 0..feature_count {
     any parent in parents { (child.styles[gene] - parent.styles[gene]).abs() <= reach }
   }
 }
@@ -131,7 +133,7 @@ spec fn count_strays(styles: [Style; feature_count], lead: Face, mate: Face) -> 
 
 // Each of these styles is at most `reach` away from one parent's.
 spec fn is_within(reach: Int, styles: [Style; feature_count], lead: Face, mate: Face) -> Bool {
-  every gene in 0..8 {
+  every gene in 0..feature_count {
     (styles[gene] - lead.styles[gene]).abs() <= reach
       or (styles[gene] - mate.styles[gene]).abs() <= reach
   }

@@ -1,6 +1,6 @@
 // Nine faces that are shown together.
 import random { Rng }
-import ./face { Face, Style }
+import ./face { Face, Style, feature_count }
 import ./heredity { Mutation, has_trademark, stays_near, surprise_count, takes_after }
 
 pub const litter_size = 9
@@ -26,7 +26,7 @@ fn shuffled_mild_styles(edit rng: Rng) -> [Style; litter_size] {
 
 // No two of the faces have a feature in common, and they have only the nine mildest styles.
 pub spec fn are_strangers(faces: [Face]) -> Bool {
-  every gene in 0..8 {
+  every gene in 0..feature_count {
     faces.all_distinct(face => face.styles[gene]) and every face in faces { face.styles[gene] < 9 }
   }
 }
