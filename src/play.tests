@@ -71,6 +71,23 @@ fn press(program: HostProcess, keys: Str, words: Str) {
   expect becomes_true(3s, () => screen_of(program).contains(words))
 }
 
+test "the example in README.md saves the portrait that it shows" with scenarios {
+  portrait = [
+    `    _[###########]_`,
+    `    |  ~~~   ~~~  |`,
+    `  (.|   ^     ^   |.)`,
+    `    |     \_/     |`,
+    `    |   .:.:.:.   |`,
+    `    |     '-'     |`,
+    `     \___________/`,
+  ]
+
+  scenarios.run(main.main, autostart: false, () => {
+    press(start_faces("--seed 7"), "27 s3", "Saved face 3 as face-1.txt.")
+    expect read_file("face-1.txt") == portrait.join("\n") + "\n"
+  })
+}
+
 fn expect_gallery(program: HostProcess, faces: [Face?]) {
   expect becomes_true(1s, () => pictures_on(screen_of(program)) == pictures_in_gallery(faces))
   expect not screen_of(program).contains("★")
